@@ -1,0 +1,45 @@
+// Plans for tests, written by hand or generated.
+import ./plan { Antenna, Code, Phase, Phases, Plan, Row }
+
+// The antennas are called A, B, C and so on, and stand 1 km apart in a line.
+pub fn line_of(antennas: [(Code?, Phases)], links: [(Row, Row)]) -> Plan {
+  var plan = Plan.new()
+  for row, (code, phases) in antennas {
+    plan.add(Antenna { name: name_of(row), east: row * 1000, code, phases })
+  }
+
+  for (one, other) in links { plan.link(one, other) }
+  plan
+}
+
+fn name_of(row: Row) -> Text { "{Char(u8('A' + row))}" }
+
+// There are few of everything, so that codes, phases and distances often coincide.
+pub type Few = Int where 0 <= it <= 3
+pub type PhaseBits = Int where 1 <= it <= 7
+pub data DrawnAntenna { east: Few, north: Few, code: Few?, phase_bits: PhaseBits, links: u8 }
+pub type DrawnPlan = List<DrawnAntenna> where 1 <= it.size <= 8
+
+pub fn build(drawn: DrawnPlan) -> Plan {
+  var plan = Plan.new()
+  for row, antenna in drawn {
+    var phases = List<Phase>()
+    for phase in 1..=3 {
+      if ((antenna.phase_bits >> (phase - 1)) & 1) == 1 { phases.push(phase) }
+    }
+
+    plan.add(Antenna {
+      name: name_of(row),
+      east: antenna.east * 300,
+      north: antenna.north * 400,
+      code: antenna.code,
+      phases,
+    })
+
+    for other in 0..row {
+      if ((antenna.links >> other) & 1) == 1 { plan.link(row, other) }
+    }
+  }
+
+  plan
+}
