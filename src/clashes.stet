@@ -7,7 +7,7 @@ pub data Clash { first: Row, second: Row, via: Row? = none }
 
 pub data PhaseClashes { phase: Phase, clashes: List<Clash> }
 
-pub spec fn operates(plan: Plan, row: Row, phase: Int) -> Bool {
+pub spec fn operates(plan: Plan, row: Row, phase: Phase) -> Bool {
   row < plan.antennas.size and plan.antennas[row].phases.has(phase)
 }
 
@@ -22,7 +22,7 @@ pub spec fn is_shared_code(plan: Plan, clash: Clash) -> Bool {
     }
 }
 
-pub spec fn is_clash(plan: Plan, clash: Clash, phase: Int) -> Bool {
+pub spec fn is_clash(plan: Plan, clash: Clash, phase: Phase) -> Bool {
   is_shared_code(plan, clash)
     and operates(plan, clash.first, phase)
     and operates(plan, clash.second, phase)

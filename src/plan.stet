@@ -62,6 +62,13 @@ pub fn Plan.set(edit self, row: Row, take antenna: Antenna) {
   @antennas[row] = Frozen.of(antenna)
 }
 
+pub fn Plan.with_code(take self, row: Row, code: Code?) -> Plan {
+  require row < @size()
+
+  @set(row, Antenna { ..@antennas[row].value, code })
+  self
+}
+
 pub fn Plan.link(edit self, one: Row, other: Row) {
   require one < @size() and other < @size() and one != other
   claim identical(@antennas, old @antennas)
