@@ -1,0 +1,97 @@
+// The table's cells as text. What the planner types and what a file holds follow the same rules.
+import unicode
+import ./numbers
+import ./plan { Antenna, Code, Meters, Phase, Phases, Plan, Row, max_code, max_meters, max_phase }
+
+pub table Column | title: Str {
+  name           | "Name"
+  east           | "East"
+  north          | "North"
+  code           | "Code"
+  phases         | "Phases"
+  neighbors      | "Neighbors"
+}
+
+// Why some text can't go in a cell, as a sentence for the planner.
+pub data Refusal { message: Text }
+
+pub fn text(plan: Plan, row: Row, column: Column) -> Text {
+  antenna = plan.antennas[row]
+  match column {
+    :name => antenna.name
+    :east => "{antenna.east}"
+    :north => "{antenna.north}"
+    :code => if antenna.code is some(code) { "{code}" } else { "" }
+    :phases => numbers.format(antenna.phases)
+    :neighbors =>
+      plan.neighbors[row].value.sorted().map(other => plan.antennas[other].name[..]).join(" ")
+  }
+}
+
+// Puts the text in a cell. If it's refused, the plan stays as it was.
+pub fn set(edit plan: Plan, row: Row, column: Column, typed: Str) {
+  antenna = copy plan.antennas[row].value
+  match column {
+    :name => plan.set(row, Antenna { ..antenna, name: unused_name(plan, typed, renamed: row) })
+    :east => plan.set(row, Antenna { ..antenna, east: parse_meters(typed) })
+    :north => plan.set(row, Antenna { ..antenna, north: parse_meters(typed) })
+    :code => plan = plan.with_code(row, parse_code(typed))
+    :phases => plan.set(row, Antenna { ..antenna, phases: parse_phases(typed) })
+    :neighbors => plan.set_neighbors(row, parse_neighbors(typed, row, name => plan.find(name)))
+  }
+}
+
+// Reads a name that no antenna has, apart from the one that's being renamed.
+pub fn unused_name(plan: Plan, typed: Str, renamed: Row? = none) -> Text {
+  name = parse_name(typed)
+  if plan.find(name) is some(row) and renamed != row { fail name_taken(name) }
+  name
+}
+
+pub fn name_taken(name: Str) -> Refusal {
+  Refusal { message: "There's already an antenna called {name}." }
+}
+
+// A name has to be usable in a list of neighbors.
+pub fn parse_name(typed: Str) -> Text {
+  name = unicode.trim(typed)
+  is_one_word = name.find_in(numbers.separators) is none
+    and name.char_list().all(char => unicode.is_printable(char) and not char.is_space())
+  if name.is_empty() or not is_one_word {
+    fail Refusal { message: "A name is one word, with no commas or semicolons." }
+  }
+
+  name
+}
+
+pub fn parse_meters(typed: Str) -> Meters {
+  if typed.trim().to_int() is some(number) and Meters.of(number) is some(meters) { return meters }
+  fail Refusal { message: "A position is in whole meters, within {max_meters.with_commas()} of 0." }
+}
+
+// An empty cell means that the antenna has no code yet.
+pub fn parse_code(typed: Str) -> Code? {
+  if typed.is_blank() { return none }
+  if typed.trim().parse_digits(10) is some(number) and Code.of(number) is some(code) { return code }
+  fail Refusal { message: "A code is a whole number from 0 to {max_code}." }
+}
+
+pub fn parse_phases(typed: Str) -> Phases {
+  if numbers.parse(typed, 1, max_phase) is some(phases) and not phases.is_empty() {
+    return phases.map(phase => Phase(phase))
+  }
+
+  fail Refusal { message: "Give one or more phases from 1 to {max_phase}, as in 1-3 5." }
+}
+
+// `find` gives the row that has a name.
+pub fn parse_neighbors(typed: Str, row: Row, find: fn(Str) -> Row?) -> List<Row> {
+  numbers.items(typed).map(name => {
+    other = find(name) else fail Refusal { message: "There's no antenna called {name}." }
+    if other == row {
+      fail Refusal { message: "An antenna can't be its own neighbor." }
+    }
+
+    other
+  })
+}
