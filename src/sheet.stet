@@ -1,7 +1,7 @@
 // Reads and writes the table as CSV.
 import csv
 import ./cells { Column, Refusal }
-import ./plan { Antenna, Plan, Row }
+import ./plan { Antenna, Phases, Plan, Row }
 
 pub data Mistake { line: Size, message: Text }
 
@@ -85,11 +85,16 @@ pub fn write(plan: Plan) -> Text {
   marked(out.take_text())
 }
 
-// Phases are written out one by one, because a spreadsheet would turn 1-3 into a date.
-pub fn saved_text(plan: Plan, row: Row, column: Column) -> Text {
-  if column is not :phases { return cells.text(plan, row, column) }
-  plan.antennas[row].phases.map(phase => "{phase}").join(" ")
+fn saved_text(plan: Plan, row: Row, column: Column) -> Text {
+  if column is :phases {
+    phases_text(plan.antennas[row].phases)
+  } else {
+    cells.text(plan, row, column)
+  }
 }
+
+// Files list phases one by one, because a spreadsheet would turn 1-3 into a date.
+pub fn phases_text(phases: Phases) -> Text { phases.map(phase => "{phase}").join(" ") }
 
 // Excel needs a byte-order mark to show letters beyond ASCII.
 pub fn marked(take text: Text) -> Text {

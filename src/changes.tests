@@ -1,0 +1,89 @@
+import ./samples { DrawnPlan, build }
+
+fn table_of(rows: Str) -> Plan {
+  sheet.read("name,east,north,code,phases,neighbors\n{rows}", :refuse)
+}
+
+test "the list gives each job, by phase" {
+  field = table_of("A,0,0,1,1-3,B Old\nB,5,5,2,2-3,\nOld,9,9,3,1,\n")
+  plan = table_of("A,0,0,4,1-2,B New\nB,5,6,2,2-3,\nNew,9,9,,3,\n")
+  expect to_csv(between(field, plan)) == """
+    before_phase,antenna,action,from,to
+    1,Old,remove,E 9 N 9,
+    1,A,set code,1,4
+    1,A,drop neighbor,Old,
+    2,B,move,E 5 N 5,E 5 N 6
+    3,A,set phases,1 2 3,1 2
+    3,A,add neighbor,,New
+    3,New,install,,E 9 N 9
+    3,New,set code,,none
+    3,New,set phases,,3
+    3,New,add neighbor,,A
+
+    """
+}
+
+test "the order of rows and of neighbors is no change" {
+  field = table_of("A,0,0,1,1,B C\nB,0,0,2,1,\nC,0,0,3,1,\n")
+  expect between(field, table_of("C,0,0,3,1,A\nB,0,0,2,1,A\nA,0,0,1,1,\n")).is_empty()
+}
+
+// An antenna as a crew finds it.
+data Mast { position: Text, code: Text = "", phases: Text = "", neighbors: Set<Text> = Set() }
+
+fn masts_of(plan: Plan) -> Map<Text, Mast> {
+  var masts = Map<Text, Mast>()
+  for row, antenna in plan.antennas {
+    masts[antenna.name] = Mast {
+      position: "E {antenna.east} N {antenna.north}",
+      code: if antenna.code is some(number) { "{number}" } else { "none" },
+      phases: antenna.phases.map(phase => "{phase}").join(" "),
+      neighbors: Set.of(plan.neighbors[row].value.map(other => copy plan.antennas[other].name)),
+    }
+  }
+
+  masts
+}
+
+// Each job has to find what it says is there, and has to change something.
+fn carry_out(edit masts: Map<Text, Mast>, change: Change) {
+  expect change.from != change.to
+  match change.action {
+    :remove => expect masts.swap_remove(change.antenna)?.position == change.from
+    :install => expect masts.put(change.antenna, Mast { position: change.to }) is none
+    :move => expect replace(edit masts[change.antenna].position, change.to) == change.from
+    :set_code => expect replace(edit masts[change.antenna].code, change.to) == change.from
+    :set_phases => expect replace(edit masts[change.antenna].phases, change.to) == change.from
+    :drop_neighbor => expect masts[change.antenna].neighbors.swap_remove(change.from)
+    :add_neighbor => expect masts[change.antenna].neighbors.add(change.to)
+  }
+}
+
+// The part of the network that operates in a phase.
+fn on_air(masts: Map<Text, Mast>, phase: Int) -> Map<Text, Mast> {
+  operating = masts.filter((_, mast) => mast.phases.contains("{phase}"))
+  Map.of_pairs(operating.map((name, mast) => {
+    (
+      copy name,
+      Mast { ..mast, phases: "", neighbors: mast.neighbors.filter(other => operating.has(other)) },
+    )
+  }))
+}
+
+test "crews who follow the list have the plan on the air in each phase" (
+  first: DrawnPlan,
+  second: DrawnPlan,
+  removed: u8,
+) {
+  field = build(first)
+  var plan = build(second), masts = masts_of(field)
+  plan.remove(Int(removed) % plan.size())
+  changes = between(field, plan)
+  expect changes.map(change => change.phase).is_sorted()
+  for phase in 1..=3 {
+    for change in changes.filter(change => change.phase == phase) { carry_out(edit masts, change) }
+    expect on_air(masts, phase) == on_air(masts_of(plan), phase)
+  }
+
+  expect masts == masts_of(plan)
+}
