@@ -15,6 +15,8 @@ pub type App {
   // The selected cell. The row is 0 in an empty table.
   pub row: Row = 0,
   pub readonly column: Column = :code,
+  // The selected place in the list of free codes.
+  pub choice: Size = 0,
 }
 
 pub fn App.new(take project: Project) -> App {

@@ -4,6 +4,7 @@ import ./sheet
 const down = "\x1b[B"
 const right = "\x1b[C"
 const left = "\x1b[D"
+const header = "name,east,north,code,phases,neighbors\n"
 
 // Mill and Dock clash in phase 2, and Dock and Park confuse Hill in phase 3.
 const town = """
@@ -55,4 +56,34 @@ test "the arrows select a cell, and stop at the edges" {
   expect desk.highlighted() == "Mill Hill"
   _ = desk.press(left.repeat(9))
   expect desk.highlighted() == "Dock"
+}
+
+test "the selected antenna's clashes are shown phase by phase" {
+  var desk = Desk.new()
+  expect desk.press("").contains("Phase 1: no clash")
+  screen = desk.press(down)
+  expect screen.contains("Phase 2: neighbor Mill has 1 too")
+  expect screen.contains("Phase 3: Park has 1 too, which confuses Hill")
+  middle = desk.press(down)
+  expect middle.contains("Phases 1-2: no clash")
+  expect middle.contains("Phase 3: confused by Dock and Park, both 1")
+}
+
+// The rows of the panel at the bottom right.
+fn free_codes(screen: Str) -> List<Text> {
+  rows = screen.lines().filter_map(line => line.cut_text("││").1)
+  rows.map(row => copy row.trim_suffix("│").trim()).filter(row => not row.is_empty())
+}
+
+test "the free codes are ranked, and the antenna's own is marked" {
+  var desk = Desk.new()
+  expect free_codes(desk.press(down)) == ["4 unused", "3 5.0 km Farm"]
+  expect free_codes(desk.press(down)) == ["*2 unused", "4 unused", "3 5.1 km Farm"]
+}
+
+test "it says so when no code is free" {
+  var desk =
+    Desk.new("{header}Hub,0,0,,1,A B C D\nA,0,0,1,1,\nB,0,0,2,1,\nC,0,0,3,1,\nD,0,0,4,1,\n")
+  screen = desk.press("")
+  expect screen.contains("Free codes: 0 of 4") and screen.contains("No code is free.")
 }
