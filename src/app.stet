@@ -1,34 +1,113 @@
 // The state of the interface, and what the planner can do to it. It knows nothing of keys or files.
-import ./cells { Column }
+import ./cells { Column, Refusal }
 import ./clashes
 import ./folder { Project }
+import ./numbers
 import ./plan { Code, Phase, Plan, Row }
 
 // A plan, and how many clashes each of its phases has.
 pub data Version { plan: Plan, counts: List<(Phase, Int)> }
+
+fn Version.of(take plan: Plan) -> Version { Version { counts: clashes.count_by_phase(plan), plan } }
+
+// A version to go back to, and the row whose edit lies between it and the next.
+data Step { version: Frozen<Version>, row: Row }
+
+// What the text that's being typed is for.
+pub type Prompt = cell
+
+pub type Notice = info(Text) | warning(Text)
 
 // This is copied at every key, so all that's large is Frozen.
 pub type App {
   pub readonly field: Frozen<Plan>,
   pub readonly pool: Frozen<List<Code>>,
   pub readonly current: Frozen<Version>,
+  past: List<Step> = [],
+  future: List<Step> = [],
   // The selected cell. The row is 0 in an empty table.
   pub row: Row = 0,
   pub readonly column: Column = :code,
   // The selected place in the list of free codes.
   pub choice: Size = 0,
+  pub readonly prompt: Prompt? = none,
+  pub typed: Text = "",
+  pub notice: Notice? = none,
 }
 
 pub fn App.new(take project: Project) -> App {
   Project { field, plan, pool } = take project
-  App {
-    field: Frozen.of(field),
-    pool: Frozen.of(pool),
-    current: Frozen.of(Version { counts: clashes.count_by_phase(plan), plan }),
-  }
+  App { field: Frozen.of(field), pool: Frozen.of(pool), current: Frozen.of(Version.of(plan)) }
 }
 
 // Stays put at either end of the row.
 pub fn App.move_column(edit self, step: Int) {
   if Column.all.get(Int(@column) + step) is some(column) { @column = column }
 }
+
+pub fn App.has_selection(self) -> Bool { @row < @current.plan.size() }
+
+// Starts to edit the selected cell, from its own text unless the planner has typed over that.
+pub fn App.edit_cell(edit self, typed_over: Str? = none) {
+  require @has_selection()
+
+  @prompt = :cell
+  @typed = if typed_over is some(text) { text } else { cells.text(@current.plan, @row, @column) }
+}
+
+// The plan as it would be if what's been typed were entered.
+pub fn App.preview(self) -> Plan {
+  var plan = copy @current.plan
+  cells.set(edit plan, @row, @column, @typed)
+  (before, after) = (@current.plan.antennas[@row], plan.antennas[@row])
+  if after.code != before.code and after.code is some(code) and not @pool.value.has(code) {
+    fail Refusal { message: "Code {code} isn't in the pool, {numbers.format(@pool.value)}." }
+  }
+
+  // The change list would have the crews take it down and put up another.
+  if after.name != before.name and @field.value.find(before.name) is not none {
+    fail Refusal { message: "The crews know {before.name} by that name, so it has to keep it." }
+  }
+
+  plan
+}
+
+// If the text is refused, the prompt stays open so that it can be corrected.
+pub fn App.enter(edit self) {
+  plan = @preview() catch refusal { return @warn(refusal.message) }
+  @change_to(plan)
+  @prompt = none
+}
+
+pub fn App.cancel(edit self) { @prompt = none }
+
+pub fn App.take_code(edit self, code: Code) {
+  require @has_selection()
+
+  @change_to(@current.plan.with_code(@row, code))
+  @notice = :info("{@current.plan.antennas[@row].name} now has code {code}.")
+}
+
+fn App.change_to(edit self, take plan: Plan) {
+  if plan == @current.plan { return }
+  @past.push(Step { version: replace(edit @current, Frozen.of(Version.of(plan))), row: @row })
+  @future.clear()
+}
+
+pub fn App.undo(edit self) {
+  step = @past.pop() else return @warn("There's nothing to undo.")
+  @future.push(@go_to(step))
+}
+
+pub fn App.redo(edit self) {
+  step = @future.pop() else return @warn("There's nothing to redo.")
+  @past.push(@go_to(step))
+}
+
+// Returns the step that leads back.
+fn App.go_to(edit self, take step: Step) -> Step {
+  @row = step.row
+  Step { version: replace(edit @current, step.version), row: step.row }
+}
+
+pub fn App.warn(edit self, message: Str) { @notice = :warning(message) }

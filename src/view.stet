@@ -14,27 +14,92 @@ pub const theme = ui.Theme {
 }
 
 pub fn show(edit app: App) {
-  grid.phase_line(app)
-  ui.panel("Antennas", height: :fill, () => {
-    app.row = grid.antennas(app, app.current.plan)
-    if ui.is_pressed(:left) { app.move_column(-1) }
-    if ui.is_pressed(:right) { app.move_column(1) }
+  // A notice lasts until the next key.
+  ui.intercept_keys(_ => {
+    app.notice = none
+    false
   })
 
+  grid.phase_line(app)
+  ui.panel("Antennas", height: :fill, () => table_panel(edit app))
+  if app.has_selection() { detail_panels(edit app) }
+  notice_line(app)
+  if app.prompt is none { commands(edit app) } else { prompt_line(edit app) }
+}
+
+fn table_panel(edit app: App) {
+  row = grid.antennas(app, app.current.plan)
+  if app.prompt is not none or not app.has_selection() { return }
+  app.row = row
+  if ui.is_pressed(:left) { app.move_column(-1) }
+  if ui.is_pressed(:right) { app.move_column(1) }
+  if ui.is_pressed(:enter, help: "edit") { app.edit_cell() }
+  if ui.is_pressed(:backspace) or ui.is_pressed(:delete) { app.edit_cell(typed_over: "") }
+  for digit in "0123456789".chars {
+    if ui.is_pressed(:char(digit)) { app.edit_cell(typed_over: "{digit}") }
+  }
+}
+
+// While a cell is being typed, the panels show what entering it would do.
+fn detail_panels(edit app: App) {
+  if app.prompt is :cell and (app.preview() catch _ { none }) is some(plan) {
+    return panels_for(edit app, plan, ", as typed")
+  }
+
   shown = copy app.current
-  if app.row < shown.plan.size() { detail_panels(edit app, shown.plan) }
+  panels_for(edit app, shown.plan, "")
+}
+
+fn panels_for(edit app: App, plan: Plan, qualifier: Str) {
+  name = plan.antennas[app.row].name
+  free = reuse.suggestions(plan, app.row, app.pool.value)
+  ui.row(height: :percent(36), () => {
+    ui.panel("Clashes of {name}{qualifier}", width: :fill, () => details.clash_list(plan, app.row))
+    ui.panel("Free codes: {free.size} of {app.pool.value.size}", width: :percent(38), () => {
+      selected = if ui.has_focus("codes") { app.choice } else { 0 }
+      app.choice = details.code_list(plan, app.row, free, selected)
+      if not free.is_empty()
+          and app.prompt is none
+          and ui.is_pressed(:enter, help: "take this code") {
+        app.take_code(free[app.choice].code)
+        ui.focus("table")
+      }
+    })
+  })
+
+  if app.prompt is none and ui.is_pressed(:char('f'), help: "free codes") {
+    if free.is_empty() { app.warn("No code is free for {name}.") } else { ui.focus("codes") }
+  }
+}
+
+fn notice_line(app: App) {
+  match app.notice {
+    none => ui.label("")
+    some(:info(message)) => ui.text(message, style: grid.good)
+    some(:warning(message)) => ui.text(message, style: grid.doubtful)
+  }
+}
+
+fn commands(edit app: App) {
+  if not ui.has_focus("table") and ui.is_pressed(:escape, help: "back") { ui.focus("table") }
+  if ui.is_pressed(:char('u'), help: "undo") { app.undo() }
+  if ui.is_pressed(:char('r')) { app.redo() }
   if ui.is_pressed(:char('q'), help: "quit") { ui.quit() }
   ui.key_help()
 }
 
-fn detail_panels(edit app: App, plan: Plan) {
-  name = plan.antennas[app.row].name
-  free = reuse.suggestions(plan, app.row, app.pool.value)
-  ui.row(height: :percent(36), () => {
-    ui.panel("Clashes of {name}", width: :fill, () => details.clash_list(plan, app.row))
-    ui.panel("Free codes: {free.size} of {app.pool.value.size}", width: :percent(38), () => {
-      selected = if ui.has_focus("codes") { app.choice } else { 0 }
-      app.choice = details.code_list(plan, app.row, free, selected)
-    })
+// The input keeps the focus, even after Tab or a click, until it's entered or canceled.
+fn prompt_line(edit app: App) {
+  ui.row(() => {
+    ui.label("{app.column.title}: ", style: Style { bold: true }, width: :fit)
+    if ui.text_input("typed", edit app.typed) { app.enter() }
+    ui.label(" Enter accept  Esc cancel", style: grid.faint, width: :fit)
   })
+
+  if ui.is_pressed(:escape) { app.cancel() }
+  if app.prompt is none {
+    ui.focus("table")
+  } else if not ui.has_focus("typed") {
+    ui.focus("typed")
+  }
 }

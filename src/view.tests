@@ -4,6 +4,7 @@ import ./sheet
 const down = "\x1b[B"
 const right = "\x1b[C"
 const left = "\x1b[D"
+const escape = "\x1b"
 const header = "name,east,north,code,phases,neighbors\n"
 
 // Mill and Dock clash in phase 2, and Dock and Park confuse Hill in phase 3.
@@ -86,4 +87,60 @@ test "it says so when no code is free" {
     Desk.new("{header}Hub,0,0,,1,A B C D\nA,0,0,1,1,\nB,0,0,2,1,\nC,0,0,3,1,\nD,0,0,4,1,\n")
   screen = desk.press("")
   expect screen.contains("Free codes: 0 of 4") and screen.contains("No code is free.")
+}
+
+test "typing in a cell shows its clashes before it's entered" {
+  var desk = Desk.new()
+  screen = desk.press("2")
+  expect screen.contains("Clashes of Mill, as typed")
+  expect screen.contains("Phase 2: Hill has 2 too, which confuses Dock")
+  expect desk.press(escape).contains("2 Mill 0 0 1 1-2 Dock")
+  entered = desk.press("4\r")
+  expect entered.contains("│ Mill 0 0 4 1-2 Dock") and entered.contains("2: none 3: 1")
+}
+
+test "a change of phases can end a clash, and free a code" {
+  var desk = Desk.new()
+  screen = desk.press("{right}1")
+  expect free_codes(screen) == ["*1 unused", "4 unused", "3 5.0 km Farm", "2 1.2 km Hill"]
+  expect desk.press("\r").contains("2: none")
+}
+
+test "a neighbor that's added or dropped changes both rows" {
+  var desk = Desk.new()
+  expect desk.press("{right}{right}\r Farm\r").contains("Farm 0 5000 3 1-3 Mill")
+  screen = desk.press("\x7fFarm\r")
+  expect screen.contains("Mill 0 0 1 1-2 Farm") and screen.contains("Dock 600 0 1 2-3 Hill")
+}
+
+test "refused text stays to be corrected" {
+  var desk = Desk.new()
+  expect desk.press("45\r").contains("Code 45 isn't in the pool, 1-4.")
+  screen = desk.press("\x7f\r")
+  expect screen.contains("Mill 0 0 4") and not screen.contains("pool")
+  expect desk.press("{left.repeat(3)}\rs\r").contains("The crews know Mill by that name")
+}
+
+test "an edit stays with its cell, whatever is pressed meanwhile" {
+  var desk = Desk.new()
+  expect desk.press("4{down}\t{down}\t\r").contains("Mill 0 0 4")
+}
+
+test "f chooses among the free codes" {
+  var desk = Desk.new()
+  _ = desk.press("{down}f{down}")
+  expect desk.highlighted().contains("3   5.0 km Farm")
+  screen = desk.press("\r")
+  expect screen.contains("Dock now has code 3.") and screen.contains("1: none 2: none 3: none")
+  expect desk.session.focused_name() == "table"
+}
+
+test "edits are undone and redone, at their rows" {
+  var desk = Desk.new()
+  _ = desk.press("4\r{down}3\r{down}\r\r")
+  expect desk.press("u").contains("Dock 600 0 1") and desk.app.row == 1
+  expect desk.press("u").contains("Mill 0 0 1") and desk.app.row == 0
+  expect desk.press("u").contains("nothing to undo")
+  expect desk.press("r").contains("Mill 0 0 4")
+  expect desk.press("2\rr").contains("nothing to redo")
 }
