@@ -3,7 +3,7 @@ import ./cells { Column, Refusal }
 import ./clashes
 import ./folder { Project }
 import ./numbers
-import ./plan { Code, Phase, Plan, Row }
+import ./plan { Antenna, Code, Phase, Plan, Row }
 
 // A plan, and how many clashes each of its phases has.
 pub data Version { plan: Plan, counts: List<(Phase, Int)> }
@@ -14,7 +14,7 @@ fn Version.of(take plan: Plan) -> Version { Version { counts: clashes.count_by_p
 data Step { version: Frozen<Version>, row: Row }
 
 // What the text that's being typed is for.
-pub type Prompt = cell
+pub type Prompt = cell | new_name
 
 pub type Notice = info(Text) | warning(Text)
 
@@ -55,7 +55,12 @@ pub fn App.edit_cell(edit self, typed_over: Str? = none) {
   @typed = if typed_over is some(text) { text } else { cells.text(@current.plan, @row, @column) }
 }
 
-// The plan as it would be if what's been typed were entered.
+pub fn App.ask(edit self, prompt: Prompt) {
+  @prompt = prompt
+  @typed.clear()
+}
+
+// The plan as it would be if what's been typed were entered in the selected cell.
 pub fn App.preview(self) -> Plan {
   var plan = copy @current.plan
   cells.set(edit plan, @row, @column, @typed)
@@ -74,10 +79,45 @@ pub fn App.preview(self) -> Plan {
 
 // If the text is refused, the prompt stays open so that it can be corrected.
 pub fn App.enter(edit self) {
-  plan = @preview() catch refusal { return @warn(refusal.message) }
-  @change_to(plan)
+  prompt = @prompt else return
+  {
+    match prompt {
+      :cell => @change_to(@preview())
+      :new_name => @add(cells.unused_name(@current.plan, @typed))
+    }
+  } catch refusal {
+    return @warn(refusal.message)
+  }
+
   @prompt = none
 }
+
+// A new antenna is most often another sector of a site, so it starts from the selected one.
+fn App.add(edit self, take name: Text) {
+  var plan = copy @current.plan
+  plan.add(
+    if plan.antennas.get(@row) is some(selected) {
+      Antenna { ..selected.value, name, code: none }
+    } else {
+      Antenna { name }
+    }
+  )
+  @row = plan.size() - 1
+  @change_to(plan)
+}
+
+pub fn App.remove(edit self) {
+  require @has_selection()
+
+  var plan = copy @current.plan
+  @notice = :info("Removed {plan.antennas[@row].name}. Press u to undo.")
+  plan.remove(@row)
+  @change_to(plan)
+  @select_near(@row)
+}
+
+// The row may have been the last, and be gone.
+fn App.select_near(edit self, row: Row) { @row = max(min(row, @current.plan.size() - 1), 0) }
 
 pub fn App.cancel(edit self) { @prompt = none }
 
@@ -106,8 +146,9 @@ pub fn App.redo(edit self) {
 
 // Returns the step that leads back.
 fn App.go_to(edit self, take step: Step) -> Step {
-  @row = step.row
-  Step { version: replace(edit @current, step.version), row: step.row }
+  back = Step { version: replace(edit @current, step.version), row: step.row }
+  @select_near(back.row)
+  back
 }
 
 pub fn App.warn(edit self, message: Str) { @notice = :warning(message) }

@@ -1,7 +1,7 @@
 // Lays out the screen, and says what each key does.
 import extra/term_ui as ui
 import extra/tui { Style }
-import ./app { App }
+import ./app { App, Prompt }
 import ./details
 import ./grid
 import ./plan { Plan }
@@ -24,10 +24,11 @@ pub fn show(edit app: App) {
   ui.panel("Antennas", height: :fill, () => table_panel(edit app))
   if app.has_selection() { detail_panels(edit app) }
   notice_line(app)
-  if app.prompt is none { commands(edit app) } else { prompt_line(edit app) }
+  if app.prompt is some(prompt) { prompt_line(edit app, prompt) } else { commands(edit app) }
 }
 
 fn table_panel(edit app: App) {
+  if not app.has_selection() { ui.label("There are no antennas yet. Press a to add one.") }
   row = grid.antennas(app, app.current.plan)
   if app.prompt is not none or not app.has_selection() { return }
   app.row = row
@@ -82,6 +83,8 @@ fn notice_line(app: App) {
 
 fn commands(edit app: App) {
   if not ui.has_focus("table") and ui.is_pressed(:escape, help: "back") { ui.focus("table") }
+  if ui.is_pressed(:char('a'), help: "add") { app.ask(:new_name) }
+  if app.has_selection() and ui.is_pressed(:char('x')) { app.remove() }
   if ui.is_pressed(:char('u'), help: "undo") { app.undo() }
   if ui.is_pressed(:char('r')) { app.redo() }
   if ui.is_pressed(:char('q'), help: "quit") { ui.quit() }
@@ -89,9 +92,14 @@ fn commands(edit app: App) {
 }
 
 // The input keeps the focus, even after Tab or a click, until it's entered or canceled.
-fn prompt_line(edit app: App) {
+fn prompt_line(edit app: App, prompt: Prompt) {
+  title = match prompt {
+    :cell => copy app.column.title
+    :new_name => "Name of the new antenna"
+  }
+
   ui.row(() => {
-    ui.label("{app.column.title}: ", style: Style { bold: true }, width: :fit)
+    ui.label("{title}: ", style: Style { bold: true }, width: :fit)
     if ui.text_input("typed", edit app.typed) { app.enter() }
     ui.label(" Enter accept  Esc cancel", style: grid.faint, width: :fit)
   })

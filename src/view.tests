@@ -144,3 +144,26 @@ test "edits are undone and redone, at their rows" {
   expect desk.press("r").contains("Mill 0 0 4")
   expect desk.press("2\rr").contains("nothing to redo")
 }
+
+test "a new antenna starts at the selected one's site, with no code or neighbors" {
+  var desk = Desk.new()
+  expect desk.press("{down}aHill\r").contains("There's already an antenna called Hill.")
+  screen = desk.press("-2\r")
+  expect screen.contains("Hill-2 600 0 - 2-3 -") and screen.contains("Clashes of Hill-2")
+  expect desk.press("{left.repeat(3)}\x7fQuay\r").contains("Quay 600 0")
+  expect desk.press("uu").contains("Clashes of Farm")
+}
+
+test "removing an antenna ends its clashes, and can be undone" {
+  var desk = Desk.new()
+  screen = desk.press("{down}x")
+  expect screen.contains("Mill 0 0 1 1-2 -") and screen.contains("1: none 2: none 3: none")
+  expect desk.press("u").contains("2-3 Dock 600 0 1 2-3 Mill Hill")
+}
+
+test "a plan can start from nothing, and go back to it" {
+  var desk = Desk.new(header)
+  expect desk.press("\r1fx").contains("There are no antennas yet")
+  expect desk.press("aMill\r3\r").contains("Mill 0 0 3 1 -")
+  expect desk.press("x").contains("There are no antennas yet")
+}
