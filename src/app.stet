@@ -1,4 +1,5 @@
 // The state of the interface, and what the planner can do to it. It knows nothing of keys or files.
+import unicode
 import ./cells { Column, Refusal }
 import ./clashes
 import ./folder { Project }
@@ -14,7 +15,7 @@ fn Version.of(take plan: Plan) -> Version { Version { counts: clashes.count_by_p
 data Step { version: Frozen<Version>, row: Row }
 
 // What the text that's being typed is for.
-pub type Prompt = cell | new_name
+pub type Prompt = cell | new_name | search
 
 pub type Notice = info(Text) | warning(Text)
 
@@ -28,6 +29,8 @@ pub type App {
   // The selected cell. The row is 0 in an empty table.
   pub row: Row = 0,
   pub readonly column: Column = :code,
+  // The phase that the table is narrowed to, or none for all of them.
+  pub readonly phase: Phase? = none,
   // The selected place in the list of free codes.
   pub choice: Size = 0,
   pub readonly prompt: Prompt? = none,
@@ -46,6 +49,61 @@ pub fn App.move_column(edit self, step: Int) {
 }
 
 pub fn App.has_selection(self) -> Bool { @row < @current.plan.size() }
+
+// These two go around the phases in which something operates, by way of all phases.
+pub fn App.next_phase(edit self) {
+  @phase = @current.counts.first_where(((phase, _)) => phase > (@phase else Int(0)))?.0
+}
+
+pub fn App.previous_phase(edit self) {
+  @phase = @current.counts.last_where(((phase, _)) => if @phase is some(now) {
+    phase < now
+  } else {
+    true
+  })?.0
+}
+
+// The phases in view in which the antenna has a part in a clash.
+pub fn App.troubled_phases(self, row: Row) -> List<Int> {
+  clashes.by_phase(@current.plan, row)
+    .filter(entry => @is_in_view(entry.phase) and not entry.clashes.is_empty())
+    .map(entry => Int(entry.phase))
+}
+
+pub fn App.is_in_view(self, phase: Phase) -> Bool { @phase is none or @phase == phase }
+
+pub fn App.next_clash(edit self) {
+  if @next_row_where(row => not @troubled_phases(row).is_empty()) is some(row) {
+    @row = row
+  } else {
+    @notice = :info(
+      if @phase is some(phase) {
+        "Phase {phase} has no clash."
+      } else {
+        "There's no clash in any phase."
+      }
+    )
+  }
+}
+
+// Finds the antenna with that name, or else the next one whose name contains the text.
+fn App.search(self, typed: Str) -> Row {
+  wanted = unicode.lower(typed.trim())
+  @current.plan.find(typed.trim())
+    else @next_row_where(row => unicode.lower(@current.plan.antennas[row].name).contains(wanted))
+    else fail Refusal { message: "No antenna's name contains {typed.trim()}." }
+}
+
+// Looks below the selected row, and then from the top.
+fn App.next_row_where(self, is_wanted: fn(Row) -> Bool) -> Row? {
+  size = @current.plan.size()
+  for step in 1..=size {
+    row = (@row + step) % size
+    if is_wanted(row) { return row }
+  }
+
+  none
+}
 
 // Starts to edit the selected cell, from its own text unless the planner has typed over that.
 pub fn App.edit_cell(edit self, typed_over: Str? = none) {
@@ -84,6 +142,7 @@ pub fn App.enter(edit self) {
     match prompt {
       :cell => @change_to(@preview())
       :new_name => @add(cells.unused_name(@current.plan, @typed))
+      :search => @row = @search(@typed)
     }
   } catch refusal {
     return @warn(refusal.message)

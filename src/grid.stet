@@ -3,9 +3,8 @@ import extra/term_ui as ui
 import extra/tui { Run, Style }
 import ./app { App }
 import ./cells { Column }
-import ./clashes
 import ./numbers
-import ./plan { Plan, Row }
+import ./plan { Row }
 
 pub const good = Style { color: :green }
 pub const bad = Style { color: :red }
@@ -23,41 +22,55 @@ const headings = [
   ui.TableColumn { title: Column.neighbors.title },
 ]
 
+// How many phases stay in sight before the chosen one, when the line is too long for the screen.
+const earlier_phases = 3
+
 pub fn phase_line(app: App) {
-  var runs = [Run { text: " Clashes by phase " }] + List<Run>()
-  for (phase, count) in app.current.counts {
-    runs.push(Run {
-      text: " {phase}: {if count == 0 { "none" } else { "{count}" }} ",
-      style: if count == 0 { good } else { bad },
-    })
+  counts = app.current.counts
+  chosen = counts.find_where(((phase, _)) => app.phase == phase) else 0
+  skipped = max(chosen - earlier_phases, 0)
+  var runs = List<Run>()
+  runs.push(Run { text: " Clashes by phase " })
+  if skipped > 0 { runs.push(Run { text: "…" }) }
+  for (phase, count) in counts[skipped..] {
+    style = Style { ..if count == 0 { good } else { bad }, reverse: app.phase == phase }
+    runs.push(Run { text: " {phase}: {count_text(count)} ", style })
   }
 
   ui.styled_text(runs, wraps: false)
 }
 
+fn count_text(count: Int) -> Text {
+  if count == 0 { "none" } else { count.with_commas() }
+}
+
 // Returns the row that's selected after any key or click.
-pub fn antennas(app: App, plan: Plan) -> Row {
-  ui.table_list("table", headings, plan.size(), app.row, (row, at) => {
-    if Column.all.get(at - 1) is some(column) {
-      cell(app, plan, row, column)
-    } else {
-      trouble(plan, row)
-    }
+pub fn antennas(app: App) -> Row {
+  ui.table_list("table", headings, app.current.plan.size(), app.row, (row, at) => {
+    if Column.all.get(at - 1) is some(column) { cell(app, row, column) } else { status(app, row) }
   })
 }
 
-fn trouble(plan: Plan, row: Row) {
-  troubled = clashes.by_phase(plan, row).filter(entry => not entry.clashes.is_empty())
-  ui.label(numbers.format(troubled.map(entry => Int(entry.phase))), style: bad)
+fn is_off(app: App, row: Row) -> Bool {
+  not app.current.plan.antennas[row].phases.any(phase => app.is_in_view(phase))
 }
 
-fn cell(app: App, plan: Plan, row: Row, column: Column) {
-  text = cells.text(plan, row, column)
-  is_in_pool = plan.antennas[row].code is some(code) and app.pool.value.has(code)
+fn status(app: App, row: Row) {
+  if is_off(app, row) { return ui.label("(off)", style: faint) }
+  ui.label(numbers.format(app.troubled_phases(row)), style: bad)
+}
+
+fn cell(app: App, row: Row, column: Column) {
+  text = cells.text(app.current.plan, row, column)
+  is_in_pool = app.current.plan.antennas[row].code is some(code) and app.pool.value.has(code)
   style = if column is :code and not is_in_pool { doubtful } else { Style {} }
   ui.label(
     if text.is_empty() { "-" } else { text },
-    style: Style { ..style, reverse: row == app.row and column == app.column },
+    style: Style {
+      ..style,
+      dim: is_off(app, row),
+      reverse: row == app.row and column == app.column,
+    },
     align: headings[Int(column) + 1].align,
   )
 }

@@ -21,7 +21,8 @@ pub fn show(edit app: App) {
   })
 
   grid.phase_line(app)
-  ui.panel("Antennas", height: :fill, () => table_panel(edit app))
+  title = if app.phase is some(phase) { "Antennas in phase {phase}" } else { "Antennas" }
+  ui.panel(title, height: :fill, () => table_panel(edit app))
   if app.has_selection() { detail_panels(edit app) }
   notice_line(app)
   if app.prompt is some(prompt) { prompt_line(edit app, prompt) } else { commands(edit app) }
@@ -29,7 +30,7 @@ pub fn show(edit app: App) {
 
 fn table_panel(edit app: App) {
   if not app.has_selection() { ui.label("There are no antennas yet. Press a to add one.") }
-  row = grid.antennas(app, app.current.plan)
+  row = grid.antennas(app)
   if app.prompt is not none or not app.has_selection() { return }
   app.row = row
   if ui.is_pressed(:left) { app.move_column(-1) }
@@ -83,6 +84,10 @@ fn notice_line(app: App) {
 
 fn commands(edit app: App) {
   if not ui.has_focus("table") and ui.is_pressed(:escape, help: "back") { ui.focus("table") }
+  if ui.is_pressed(:char('n'), help: "next clash") { app.next_clash() }
+  if ui.is_pressed(:char(']')) { app.next_phase() }
+  if ui.is_pressed(:char('[')) { app.previous_phase() }
+  if ui.is_pressed(:char('/')) { app.ask(:search) }
   if ui.is_pressed(:char('a'), help: "add") { app.ask(:new_name) }
   if app.has_selection() and ui.is_pressed(:char('x')) { app.remove() }
   if ui.is_pressed(:char('u'), help: "undo") { app.undo() }
@@ -96,6 +101,7 @@ fn prompt_line(edit app: App, prompt: Prompt) {
   title = match prompt {
     :cell => copy app.column.title
     :new_name => "Name of the new antenna"
+    :search => "Find"
   }
 
   ui.row(() => {

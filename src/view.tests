@@ -167,3 +167,43 @@ test "a plan can start from nothing, and go back to it" {
   expect desk.press("aMill\r3\r").contains("Mill 0 0 3 1 -")
   expect desk.press("x").contains("There are no antennas yet")
 }
+
+// The rows at which n stops, the first few times.
+fn Desk.clash_stops(edit self, times: Size) -> List<Size> {
+  var rows = List<Size>()
+  for _ in 0..times {
+    _ = @press("n")
+    rows.push(@app.row)
+  }
+
+  rows
+}
+
+test "n goes around the antennas that have a clash" {
+  var desk = Desk.new()
+  expect desk.clash_stops(5) == [1, 2, 3, 0, 1]
+  expect desk.press("4\rn").contains("There's no clash in any phase.")
+}
+
+test "the table can be narrowed to one phase at a time" {
+  var desk = Desk.new()
+  first = desk.press("]n")
+  expect first.contains("Antennas in phase 1") and first.contains("Phase 1 has no clash.")
+  expect first.contains("(off) Dock") and first.contains("│ Mill")
+  expect desk.press("]").contains("│2 Dock") and desk.clash_stops(3) == [1, 0, 1]
+  expect desk.press("]]").contains("│2-3 Dock")
+  expect desk.press("[").contains("Antennas in phase 3")
+}
+
+test "a late phase can be seen, however many there are" {
+  var desk = Desk.new("{header}A,0,0,1,1-99,B\nB,0,0,1,99,\n")
+  expect desk.press("[").contains("98: none 99: 1")
+}
+
+test "/ finds an antenna by its name, or by a part of it" {
+  var desk = Desk.new()
+  expect desk.press("/AR\r").contains("Clashes of Park")
+  expect desk.press("/ar\r").contains("Clashes of Farm")
+  expect desk.press("/Dock\r").contains("Clashes of Dock")
+  expect desk.press("/zoo\r").contains("No antenna's name contains zoo.")
+}
