@@ -1,6 +1,7 @@
 // The state of the interface, and what the planner can do to it. It knows nothing of keys or files.
 import unicode
 import ./cells { Column, Refusal }
+import ./changes { Change }
 import ./clashes
 import ./folder { Project }
 import ./numbers
@@ -16,6 +17,8 @@ data Step { version: Frozen<Version>, row: Row }
 
 // What the text that's being typed is for.
 pub type Prompt = cell | new_name | search
+
+pub type Dialog = keys | change_list(Frozen<List<Change>>)
 
 pub type Notice = info(Text) | warning(Text)
 
@@ -35,6 +38,7 @@ pub type App {
   pub choice: Size = 0,
   pub readonly prompt: Prompt? = none,
   pub typed: Text = "",
+  pub dialog: Dialog? = none,
   pub notice: Notice? = none,
 }
 
@@ -211,3 +215,24 @@ fn App.go_to(edit self, take step: Step) -> Step {
 }
 
 pub fn App.warn(edit self, message: Str) { @notice = :warning(message) }
+
+pub fn App.show_changes(edit self) {
+  @dialog = :change_list(Frozen.of(changes.between(@field.value, @current.plan)))
+}
+
+// What the planner should know before the change list goes to the crews.
+pub fn App.loose_ends(self) -> Text? {
+  clash_phases = @current.counts.filter(((_, count)) => count > 0).map(((phase, _)) => Int(phase))
+  uncoded = @current.plan.antennas.count(antenna => antenna.code is none)
+  var sentences = List<Text>()
+  if not clash_phases.is_empty() {
+    noun = if clash_phases.size == 1 { "phase" } else { "phases" }
+    sentences.push("Clashes remain in {noun} {numbers.format(clash_phases)}.")
+  }
+
+  if uncoded > 0 {
+    sentences.push("{uncoded.with_noun("antenna has", "antennas have")} no code.")
+  }
+
+  if sentences.is_empty() { none } else { sentences.join(" ") }
+}

@@ -3,6 +3,7 @@ import extra/term_ui as ui
 import extra/tui { Style }
 import ./app { App, Prompt }
 import ./details
+import ./dialogs
 import ./grid
 import ./plan { Plan }
 import ./reuse
@@ -26,6 +27,7 @@ pub fn show(edit app: App) {
   if app.has_selection() { detail_panels(edit app) }
   notice_line(app)
   if app.prompt is some(prompt) { prompt_line(edit app, prompt) } else { commands(edit app) }
+  dialogs.show(edit app)
 }
 
 fn table_panel(edit app: App) {
@@ -88,10 +90,12 @@ fn commands(edit app: App) {
   if ui.is_pressed(:char(']')) { app.next_phase() }
   if ui.is_pressed(:char('[')) { app.previous_phase() }
   if ui.is_pressed(:char('/')) { app.ask(:search) }
-  if ui.is_pressed(:char('a'), help: "add") { app.ask(:new_name) }
+  if ui.is_pressed(:char('a')) { app.ask(:new_name) }
   if app.has_selection() and ui.is_pressed(:char('x')) { app.remove() }
   if ui.is_pressed(:char('u'), help: "undo") { app.undo() }
   if ui.is_pressed(:char('r')) { app.redo() }
+  if ui.is_pressed(:char('c'), help: "changes") { app.show_changes() }
+  if ui.is_pressed(:char('?'), help: "keys") { app.dialog = :keys }
   if ui.is_pressed(:char('q'), help: "quit") { ui.quit() }
   ui.key_help()
 }

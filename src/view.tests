@@ -207,3 +207,41 @@ test "/ finds an antenna by its name, or by a part of it" {
   expect desk.press("/Dock\r").contains("Clashes of Dock")
   expect desk.press("/zoo\r").contains("No antenna's name contains zoo.")
 }
+
+test "c lists the changes by phase, and warns of what's left to do" {
+  var desk = Desk.new()
+  untouched = desk.press("c")
+  expect untouched.contains("same as the field's")
+    and untouched.contains("Clashes remain in phases 2-3.")
+  screen = desk.press("{escape}{down}4\raQuay\rc")
+  expect screen.contains("Change list: 4 jobs") and screen.contains("Before phase 2")
+  expect screen.contains("Dock: set code 1 → 4") and screen.contains("Quay: install E 600 N 0")
+  expect screen.contains("1 antenna has no code.") and not screen.contains("Clashes remain")
+}
+
+test "? lists the keys, which don't reach the table meanwhile" {
+  var desk = Desk.new()
+  expect desk.press("?x").contains("undo, redo")
+  expect desk.press(escape).contains("Mill 0 0 1")
+}
+
+const any_key: List<Text> =
+  "{down} \x1b[A {left} {right} \r \r \t \x7f {escape} 1 2 4 Hill f n [ ] / a x u r c ? q".split(
+    ' '
+  ).map(key => copy key)
+
+test "no keys lose the selection, or get past undo" (choices: List<u8>) {
+  var desk = Desk.new()
+  for choice in choices.first_items(60) {
+    _ = desk.press(any_key[Int(choice) % any_key.size])
+    expect desk.app.has_selection() or desk.app.current.plan.size() == 0
+  }
+
+  for _ in choices { desk.app.undo() }
+  expect desk.app.current.plan == desk.app.field.value
+}
+
+test "a screen of any size can be drawn" (columns: u8, rows: u8) {
+  var desk = Desk.new(size: (Int(columns), Int(rows)))
+  for keys in ["f", escape, "2", "\rc", escape, "?"] { _ = desk.press(keys) }
+}

@@ -1,0 +1,63 @@
+// The boxes that open over the table.
+import extra/term_ui as ui
+import extra/tui { Style }
+import ./app { App }
+import ./changes { Change }
+import ./grid
+
+const keys: List<(Text, Text)> = [
+  ("Arrows", "select a cell (also Page Up, Page Down, Home, End)"),
+  ("Enter", "edit it; a digit or Backspace types over it"),
+  ("f", "choose among the free codes; * marks the present one"),
+  ("Tab", "move between the panels, to scroll them"),
+  ("n", "go to the next antenna with a clash"),
+  ("[ ]", "narrow the table to an earlier or later phase"),
+  ("/", "find an antenna by name"),
+  ("a x", "add an antenna at the selected site, remove one"),
+  ("u r", "undo, redo"),
+  ("c", "show the crews' change list"),
+  ("q", "quit"),
+]
+
+pub fn show(edit app: App) {
+  dialog = (copy app.dialog) else return
+  match dialog {
+    :keys => key_list(edit app)
+    :change_list(list) => change_list(edit app, list.value)
+  }
+}
+
+fn key_list(edit app: App) {
+  ui.dialog("keys", "Keys", width: :fixed(66), () => {
+    for (key, meaning) in keys { ui.label("{key.pad_end(8)}{meaning}") }
+    ui.label("A yellow code is missing, or outside the pool.", style: grid.doubtful)
+    close_key(edit app)
+  })
+}
+
+fn change_list(edit app: App, list: [Change]) {
+  title = "Change list: {list.size.with_noun("job", "jobs")}"
+  ui.dialog("changes", title, width: :percent(90), height: :percent(80), () => {
+    if app.loose_ends() is some(warning) { ui.text(warning, style: grid.doubtful) }
+    if list.is_empty() { ui.text("The plan is the same as the field's table.") }
+    ui.scroll_list("jobs", list.size, at => {
+      change = list[at]
+      if at == 0 or list[at - 1].phase != change.phase {
+        ui.label("Before phase {change.phase}", style: Style { bold: true })
+      }
+
+      ui.text("  {change.antenna}: {change.action.title} {values(change)}")
+    })
+
+    close_key(edit app)
+  })
+}
+
+fn values(change: Change) -> Text {
+  [change.from[..], change.to[..]].filter(value => not value.is_empty()).join(" → ")
+}
+
+fn close_key(edit app: App) {
+  if ui.is_pressed(:escape, help: "close") { app.dialog = none }
+  ui.key_help()
+}
