@@ -7,10 +7,12 @@ import ./folder { Project }
 import ./numbers
 import ./plan { Antenna, Code, Phase, Plan, Row }
 
-// A plan, and how many clashes each of its phases has.
-pub data Version { plan: Plan, counts: List<(Phase, Int)> }
+// A plan, and how many clashes each of its phases has. No two versions have one number.
+pub data Version { number: Int, plan: Plan, counts: List<(Phase, Int)> }
 
-fn Version.of(take plan: Plan) -> Version { Version { counts: clashes.count_by_phase(plan), plan } }
+fn Version.of(number: Int, take plan: Plan) -> Version {
+  Version { number, counts: clashes.count_by_phase(plan), plan }
+}
 
 // A version to go back to, and the row whose edit lies between it and the next.
 data Step { version: Frozen<Version>, row: Row }
@@ -18,7 +20,7 @@ data Step { version: Frozen<Version>, row: Row }
 // What the text that's being typed is for.
 pub type Prompt = cell | new_name | search
 
-pub type Dialog = keys | change_list(Frozen<List<Change>>)
+pub type Dialog = keys | unsaved_work | change_list(Frozen<List<Change>>)
 
 pub type Notice = info(Text) | warning(Text)
 
@@ -29,6 +31,9 @@ pub type App {
   pub readonly current: Frozen<Version>,
   past: List<Step> = [],
   future: List<Step> = [],
+  last_number: Int = 0,
+  // The version that's on the disk, or none if a failed save has left that in doubt.
+  saved_number: Int? = 0,
   // The selected cell. The row is 0 in an empty table.
   pub row: Row = 0,
   pub readonly column: Column = :code,
@@ -43,8 +48,17 @@ pub type App {
 }
 
 pub fn App.new(take project: Project) -> App {
-  Project { field, plan, pool } = take project
-  App { field: Frozen.of(field), pool: Frozen.of(pool), current: Frozen.of(Version.of(plan)) }
+  Project { field, plan, pool, is_list_stale } = take project
+  App {
+    field: Frozen.of(field),
+    pool: Frozen.of(pool),
+    current: Frozen.of(Version.of(0, plan)),
+    notice: if is_list_stale {
+      :warning("changes.csv doesn't match the plan. Press s to write it.")
+    } else {
+      none
+    },
+  }
 }
 
 // Stays put at either end of the row.
@@ -193,7 +207,12 @@ pub fn App.take_code(edit self, code: Code) {
 
 fn App.change_to(edit self, take plan: Plan) {
   if plan == @current.plan { return }
-  @past.push(Step { version: replace(edit @current, Frozen.of(Version.of(plan))), row: @row })
+  @last_number += 1
+  @past.push(Step {
+    version: replace(edit @current, Frozen.of(Version.of(@last_number, plan))),
+    row: @row,
+  })
+
   @future.clear()
 }
 
@@ -235,4 +254,21 @@ pub fn App.loose_ends(self) -> Text? {
   }
 
   if sentences.is_empty() { none } else { sentences.join(" ") }
+}
+
+pub fn App.is_saved(self) -> Bool { @saved_number == @current.number }
+
+pub fn App.saved(edit self, jobs: Size) {
+  @saved_number = @current.number
+  message = "Saved, with {jobs.with_noun("job", "jobs")} in changes.csv."
+  @notice = if @loose_ends() is some(warning) {
+    :warning("{message} {warning}")
+  } else {
+    :info(message)
+  }
+}
+
+pub fn App.not_saved(edit self, reason: Str) {
+  @saved_number = none
+  @warn("Not saved: {reason}")
 }

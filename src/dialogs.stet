@@ -16,13 +16,15 @@ const keys: List<(Text, Text)> = [
   ("a x", "add an antenna at the selected site, remove one"),
   ("u r", "undo, redo"),
   ("c", "show the crews' change list"),
+  ("s", "save the plan and the change list"),
   ("q", "quit"),
 ]
 
-pub fn show(edit app: App) {
+pub fn show(edit app: App, save: fn(edit App)) {
   dialog = (copy app.dialog) else return
   match dialog {
     :keys => key_list(edit app)
+    :unsaved_work => unsaved_work(edit app, save)
     :change_list(list) => change_list(edit app, list.value)
   }
 }
@@ -31,6 +33,19 @@ fn key_list(edit app: App) {
   ui.dialog("keys", "Keys", width: :fixed(66), () => {
     for (key, meaning) in keys { ui.label("{key.pad_end(8)}{meaning}") }
     ui.label("A yellow code is missing, or outside the pool.", style: grid.doubtful)
+    close_key(edit app)
+  })
+}
+
+fn unsaved_work(edit app: App, save: fn(edit App)) {
+  ui.dialog("unsaved", "Save before quitting?", width: :fixed(60), () => {
+    if ui.is_pressed(:char('s'), help: "save and quit") {
+      app.dialog = none
+      save(edit app)
+      if app.is_saved() { ui.quit() }
+    }
+
+    if ui.is_pressed(:char('d'), help: "discard and quit") { ui.quit() }
     close_key(edit app)
   })
 }

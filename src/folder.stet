@@ -1,5 +1,7 @@
 // A project's folder, and the files in it.
+import file_changes { Snapshot }
 import io
+import ./changes
 import ./numbers
 import ./plan { Code, Plan, max_code }
 import ./sheet
@@ -8,26 +10,44 @@ import ./sheet
 const usual_pool = "0-503"
 
 // `field` is the table that the crews have now. `pool` is in rising order.
-pub data Project { field: Plan, plan: Plan, pool: List<Code> }
+pub data Project { field: Plan, plan: Plan, pool: List<Code>, is_list_stale: Bool = false }
 
 pub data Unusable { message: Text }
 
 // Each file may be missing. The plan starts as a copy of the field's table, which starts empty.
-pub fn open(folder: Path) -> Project {
+// The Snapshot is what plan.csv holds, for `save`.
+pub fn open(folder: Path) -> (Project, Snapshot) {
   if io.stat(folder)?.kind != :folder {
     fail Unusable { message: "{folder.display()} isn't a folder" }
   }
 
-  field = read_table(folder, "field.csv", :ignore) else Plan.new()
-  plan = read_table(folder, "plan.csv", :refuse) else field
-  Project { field, plan, pool: read_pool(folder) }
+  field = read_table("field.csv", read_if_there(folder, "field.csv"), :ignore) else Plan.new()
+  saved = read_if_there(folder, "plan.csv")
+  plan = read_table("plan.csv", saved, :refuse) else field
+  project = Project {
+    field,
+    plan,
+    pool: read_pool(folder),
+    is_list_stale: is_list_stale(folder, field, plan),
+  }
+
+  (project, Snapshot { bytes: saved.map(text => copy text.bytes) })
 }
 
-fn read_table(folder: Path, name: Str, other_columns: sheet.OtherColumns) -> Plan? {
-  text = try read_if_there(folder, name)
-  sheet.read(text, other_columns) catch mistake {
+fn read_table(name: Str, text: Text?, other_columns: sheet.OtherColumns) -> Plan? {
+  sheet.read(try text, other_columns) catch mistake {
     fail Unusable { message: "{name}, line {mistake.line}: {mistake.message}" }
   }
+}
+
+// It's stale if a table was changed by hand, or if a save was cut short between its two files.
+fn is_list_stale(folder: Path, field: Plan, plan: Plan) -> Bool {
+  list = changes.between(field, plan)
+  written = io.read("{folder}/changes.csv") catch io.Error { reason: :missing, .. } {
+    return not list.is_empty()
+  }
+
+  written != changes.to_csv(list).bytes
 }
 
 fn read_pool(folder: Path) -> List<Code> {
@@ -42,4 +62,16 @@ fn read_pool(folder: Path) -> List<Code> {
 
 fn read_if_there(folder: Path, name: Str) -> Text? {
   io.read_text("{folder}/{name}") catch io.Error { reason: :missing, .. } { return none }
+}
+
+// Writes plan.csv and then changes.csv, and returns the number of changes. Fails with `changed`,
+// and writes nothing, if plan.csv no longer holds what `on_disk` does.
+pub fn save(folder: Path, edit on_disk: Frozen<Snapshot>, field: Plan, plan: Plan) -> Size {
+  bytes = sheet.write(plan).into_bytes()
+  on_disk.value.replace_if_unchanged("{folder}/plan.csv", bytes)
+  on_disk = Frozen.of(Snapshot { bytes })
+
+  list = changes.between(field, plan)
+  io.save("{folder}/changes.csv", changes.to_csv(list))
+  list.size
 }

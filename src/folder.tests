@@ -11,16 +11,16 @@ fn put(name: Str, text: Str) {
 
 test "an empty folder is an empty project, with the usual pool" {
   io.make_folders("town")
-  project = open("town")
+  (project, _) = open("town")
   expect project.plan.size() == 0 and numbers.format(project.pool) == "0-503"
 }
 
 test "the plan is the field's table until there's a saved one" {
   put("field.csv", "{header}A,0,0,1,1,\n")
   put("pool.txt", "7, 1-3\n")
-  expect open("town").plan.antennas[0].code == 1 and open("town").pool == [1, 2, 3, 7]
+  expect open("town").0.plan.antennas[0].code == 1 and open("town").0.pool == [1, 2, 3, 7]
   put("plan.csv", "{header}A,0,0,2,1,\n")
-  project = open("town")
+  (project, _) = open("town")
   expect project.plan.antennas[0].code == 2 and project.field.antennas[0].code == 1
 }
 
@@ -33,4 +33,47 @@ test "a mistake names its file" {
 
   put("plan.csv", "{header}A,0,0,1,1,B\n")
   expect open("town") fails Unusable { message: "plan.csv, line 2: There's no antenna called B." }
+}
+
+fn recoded(project: Project) -> Plan { project.plan.with_code(0, 2) }
+
+test "saving writes the plan and the change list, and leaves the field's table" {
+  put("field.csv", "{header}A,0,0,1,1,\n")
+  (project, snapshot) = open("town")
+  var on_disk = Frozen.of(snapshot)
+  expect save("town", edit on_disk, project.field, project.plan) == 0
+  expect save("town", edit on_disk, project.field, recoded(project)) == 1
+  expect io.read_text("town/field.csv") == "{header}A,0,0,1,1,\n"
+  expect io.read_text("town/plan.csv") == "{header}A,0,0,2,1,\n"
+  expect io.read_text("town/changes.csv").ends_with("to\n1,A,set code,1,2\n")
+  expect not open("town").0.is_list_stale
+
+  // The crews have done the job.
+  put("field.csv", "{header}A,0,0,2,1,\n")
+  expect open("town").0.is_list_stale
+}
+
+test "a plan that begins with a byte-order mark can be saved again" {
+  put("plan.csv", "\u{feff}{header}Mühle,0,0,1,1,\n")
+  (project, snapshot) = open("town")
+  var on_disk = Frozen.of(snapshot)
+  expect save("town", edit on_disk, project.field, project.plan) == 3
+}
+
+test "after a power cut the plan is whole, and a list that doesn't match it is noticed" {
+  put("field.csv", "{header}A,0,0,1,1,\n")
+  (project, snapshot) = open("town")
+  var on_disk = Frozen.of(snapshot)
+  _ = save("town", edit on_disk, project.field, project.plan)
+
+  Disk.power_loss_after = each(0..20)
+  is_saved = (save("town", edit on_disk, project.field, recoded(project)) catch _ { 0 }) == 1
+  Disk.restart(each(0..10))
+
+  (found, _) = open("town")
+  has_new_plan = found.plan == recoded(project)
+  has_new_list = io.read_text("town/changes.csv").contains("set code")
+  expect has_new_plan or found.plan == project.plan
+  expect found.is_list_stale == (has_new_plan != has_new_list)
+  if is_saved { expect has_new_plan and has_new_list }
 }

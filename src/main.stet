@@ -2,6 +2,7 @@
 //
 // Opens a project's table of antenna codes on the terminal.
 import cli
+import file_changes { Snapshot }
 import io
 import screen_io { ScreenIo }
 import system
@@ -21,12 +22,23 @@ Options is cli.Cli { folder as "FOLDER" }
 // How long the program has to finish after a signal such as SIGTERM.
 const time_to_stop = 5s
 
+// `on_disk` is what plan.csv held when this program last read or wrote it.
+type State { app: App, on_disk: Frozen<Snapshot> }
+
+fn save(path: Path, edit on_disk: Frozen<Snapshot>, edit app: App) {
+  jobs = folder.save(path, edit on_disk, app.field.value, app.current.plan) catch e {
+    return app.not_saved(e.unquoted())
+  }
+
+  app.saved(jobs)
+}
+
 // Takes over the terminal, runs the view until it ends, and then puts the terminal back.
-fn run_on_screen(edit app: App) -> ui.Ending {
+fn run_on_screen(path: Path, edit state: State) -> ui.Ending {
   (ending, received) = terminal.full_screen(time_to_stop, screen => with ScreenIo = screen.io() {
     options = ui.Options { theme: view.theme, uses_alt: false }
-    ui.run(edit app, options, (edit draft, edit provider) => with ui.View = edit provider {
-      view.show(edit draft)
+    ui.run(edit state, options, (edit draft, edit provider) => with ui.View = edit provider {
+      view.show(edit draft.app, (edit app) => save(path, edit draft.on_disk, edit app))
     })
   })
 
@@ -37,15 +49,16 @@ fn run_on_screen(edit app: App) -> ui.Ending {
 
 fn main() -> u8 {
   options = cli.read<Options>("codeplan") catch e { return cli.report(e) }
-  project = folder.open(options.folder.path()) catch e {
+  path = options.folder.path()
+  (project, snapshot) = folder.open(path) catch e {
     return match e {
       folder.Unusable(problem) => io.report(1, "codeplan: {system.unquoted_line(problem.message)}")
       io.Error(problem) => io.report(1, "codeplan: {problem}")
     }
   }
 
-  var app = App.new(project)
-  ending = run_on_screen(edit app) catch e {
+  var state = State { app: App.new(project), on_disk: Frozen.of(snapshot) }
+  ending = run_on_screen(path, edit state) catch e {
     return io.report(1, "codeplan: can't use the terminal: {e}")
   }
 

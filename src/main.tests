@@ -1,7 +1,7 @@
 // These tests run the real main on a simulated machine.
 import extra/tui
 import server/scenarios {
-  CommandResult, HostProcess, becomes_true, run_command, start_command, write_file,
+  CommandResult, HostProcess, becomes_true, read_file, run_command, start_command, write_file,
 }
 
 const field = "name,east,north,code,phases,neighbors\nMill,0,0,1,1,Dock\nDock,600,0,1,1,Mill\n"
@@ -45,5 +45,36 @@ test "it says why it can't start" with scenarios {
       exit_code: 1,
       stderr: "codeplan: plan.csv, line 1: There's no column called name.\n",
     }
+  })
+}
+
+test "the change list lasts from one sitting to the next" with scenarios {
+  in_town(() => {
+    first = start()
+    press(first, "7\rq", "Save before quitting?")
+    first.type_text("s")
+    expect first.wait_for_exit(5s) == 0
+    press(start(), "n8\rs", "Saved, with 1 job in changes.csv.")
+    expect read_file("town/changes.csv")
+      == "before_phase,antenna,action,from,to\n1,Mill,set code,1,8\n"
+    expect read_file("town/field.csv") == field
+  })
+}
+
+test "discarded work leaves no trace" with scenarios {
+  in_town(() => {
+    program = start()
+    program.type_text("7\rqd")
+    expect program.wait_for_exit(5s) == 0 and read_file("town/plan.csv") is none
+  })
+}
+
+test "a save that fails says so, doesn't quit, and can be tried again" with scenarios {
+  in_town(() => {
+    program = start()
+    scenarios.main_host().edit_disk(disk => disk.free_bytes = 0)
+    press(program, "7\rqs", "Not saved")
+    scenarios.main_host().edit_disk(disk => disk.free_bytes = 1 << 20)
+    press(program, "s", "Saved, with 1 job")
   })
 }

@@ -14,7 +14,8 @@ pub const theme = ui.Theme {
   inactive_selection: Style { bold: true },
 }
 
-pub fn show(edit app: App) {
+// `save` writes the files, and tells the app how that went.
+pub fn show(edit app: App, save: fn(edit App)) {
   // A notice lasts until the next key.
   ui.intercept_keys(_ => {
     app.notice = none
@@ -23,11 +24,15 @@ pub fn show(edit app: App) {
 
   grid.phase_line(app)
   title = if app.phase is some(phase) { "Antennas in phase {phase}" } else { "Antennas" }
-  ui.panel(title, height: :fill, () => table_panel(edit app))
+  ui.panel(
+    if app.is_saved() { title } else { "{title} (unsaved)" },
+    height: :fill,
+    () => table_panel(edit app),
+  )
   if app.has_selection() { detail_panels(edit app) }
   notice_line(app)
-  if app.prompt is some(prompt) { prompt_line(edit app, prompt) } else { commands(edit app) }
-  dialogs.show(edit app)
+  if app.prompt is some(prompt) { prompt_line(edit app, prompt) } else { commands(edit app, save) }
+  dialogs.show(edit app, save)
 }
 
 fn table_panel(edit app: App) {
@@ -84,7 +89,7 @@ fn notice_line(app: App) {
   }
 }
 
-fn commands(edit app: App) {
+fn commands(edit app: App, save: fn(edit App)) {
   if not ui.has_focus("table") and ui.is_pressed(:escape, help: "back") { ui.focus("table") }
   if ui.is_pressed(:char('n'), help: "next clash") { app.next_clash() }
   if ui.is_pressed(:char(']')) { app.next_phase() }
@@ -92,11 +97,15 @@ fn commands(edit app: App) {
   if ui.is_pressed(:char('/')) { app.ask(:search) }
   if ui.is_pressed(:char('a')) { app.ask(:new_name) }
   if app.has_selection() and ui.is_pressed(:char('x')) { app.remove() }
-  if ui.is_pressed(:char('u'), help: "undo") { app.undo() }
+  if ui.is_pressed(:char('u')) { app.undo() }
   if ui.is_pressed(:char('r')) { app.redo() }
   if ui.is_pressed(:char('c'), help: "changes") { app.show_changes() }
+  if ui.is_pressed(:char('s'), help: "save") { save(edit app) }
   if ui.is_pressed(:char('?'), help: "keys") { app.dialog = :keys }
-  if ui.is_pressed(:char('q'), help: "quit") { ui.quit() }
+  if ui.is_pressed(:char('q'), help: "quit") {
+    if app.is_saved() { ui.quit() } else { app.dialog = :unsaved_work }
+  }
+
   ui.key_help()
 }
 

@@ -31,7 +31,9 @@ fn Desk.new(rows: Str = town, size: (Int, Int) = (80, 24)) -> Desk {
 }
 
 fn Desk.frame(edit self) -> tui.Frame {
-  @session.render((edit provider) => with ui.View = edit provider { show(edit @app) })
+  @session.render((edit provider) => with ui.View = edit provider {
+    show(edit @app, (edit app) => app.saved(0))
+  })
 }
 
 // Types the keys, and returns the screen with each run of spaces as one.
@@ -226,7 +228,7 @@ test "? lists the keys, which don't reach the table meanwhile" {
 }
 
 const any_key: List<Text> =
-  "{down} \x1b[A {left} {right} \r \r \t \x7f {escape} 1 2 4 Hill f n [ ] / a x u r c ? q".split(
+  "{down} \x1b[A {left} {right} \r \r \t \x7f {escape} 1 2 4 Hill f n [ ] / a x u r c ? s q".split(
     ' '
   ).map(key => copy key)
 
@@ -244,4 +246,14 @@ test "no keys lose the selection, or get past undo" (choices: List<u8>) {
 test "a screen of any size can be drawn" (columns: u8, rows: u8) {
   var desk = Desk.new(size: (Int(columns), Int(rows)))
   for keys in ["f", escape, "2", "\rc", escape, "?"] { _ = desk.press(keys) }
+}
+
+test "q asks first only if there's something to lose" {
+  var desk = Desk.new()
+  expect desk.press("4\r").contains("Antennas (unsaved)")
+  expect desk.press("q").contains("Save before quitting?") and not desk.session.has_quit()
+  expect not desk.press("{escape}s").contains("unsaved")
+  expect desk.press("u").contains("unsaved") and desk.press("3\r").contains("unsaved")
+  _ = desk.press("sq")
+  expect desk.session.has_quit()
 }
