@@ -48,17 +48,27 @@ pub type App {
 }
 
 pub fn App.new(take project: Project) -> App {
-  Project { field, plan, pool, is_list_stale } = take project
+  notice = opening_notice(project)
+  Project { field, plan, pool, .. } = take project
   App {
     field: Frozen.of(field),
     pool: Frozen.of(pool),
     current: Frozen.of(Version.of(0, plan)),
-    notice: if is_list_stale {
-      :warning("changes.csv doesn't match the plan. Press s to write it.")
-    } else {
-      none
-    },
+    notice,
   }
+}
+
+fn opening_notice(project: Project) -> Notice? {
+  var sentences = List<Text>()
+  if project.is_list_stale {
+    sentences.push("changes.csv doesn't match the plan. Press s to write it.")
+  }
+
+  if not project.set_aside.is_empty() {
+    sentences.push("Earlier work was set aside in {project.set_aside.join(", ")}.")
+  }
+
+  if sentences.is_empty() { none } else { :warning(sentences.join(" ")) }
 }
 
 // Stays put at either end of the row.

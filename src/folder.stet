@@ -10,7 +10,14 @@ import ./sheet
 const usual_pool = "0-503"
 
 // `field` is the table that the crews have now. `pool` is in rising order.
-pub data Project { field: Plan, plan: Plan, pool: List<Code>, is_list_stale: Bool = false }
+pub data Project {
+  field: Plan,
+  plan: Plan,
+  pool: List<Code>,
+  is_list_stale: Bool = false,
+  // The names of the files that `set_aside` has left.
+  set_aside: List<Text> = [],
+}
 
 pub data Unusable { message: Text }
 
@@ -29,6 +36,8 @@ pub fn open(folder: Path) -> (Project, Snapshot) {
     plan,
     pool: read_pool(folder),
     is_list_stale: is_list_stale(folder, field, plan),
+    set_aside: io.list_names(folder)
+      .filter(name => name.starts_with("unsaved-") and name.ends_with(".csv")),
   }
 
   (project, Snapshot { bytes: saved.map(text => copy text.bytes) })
@@ -74,4 +83,16 @@ pub fn save(folder: Path, edit on_disk: Frozen<Snapshot>, field: Plan, plan: Pla
   list = changes.between(field, plan)
   io.save("{folder}/changes.csv", changes.to_csv(list))
   list.size
+}
+
+// Keeps a plan that isn't going into plan.csv in a new file, and returns that file's name.
+pub fn set_aside(folder: Path, plan: Plan) -> Text {
+  text = sheet.write(plan)
+  var number = 0
+  loop {
+    number += 1
+    name = "unsaved-{number}.csv"
+    io.save_new("{folder}/{name}", text) catch io.Error { reason: :exists, .. } { continue }
+    return name
+  }
 }

@@ -10,6 +10,7 @@ import terminal
 import extra/term_ui as ui
 import ./app { App }
 import ./folder
+import ./sheet
 import ./view
 
 // Plans the identity codes of a radio network's antennas.
@@ -27,10 +28,27 @@ type State { app: App, on_disk: Frozen<Snapshot> }
 
 fn save(path: Path, edit on_disk: Frozen<Snapshot>, edit app: App) {
   jobs = folder.save(path, edit on_disk, app.field.value, app.current.plan) catch e {
-    return app.not_saved(e.unquoted())
+    if e.reason is not :changed { return app.not_saved(e.unquoted()) }
+    name = folder.set_aside(path, app.current.plan) catch failure {
+      return app.not_saved(failure.unquoted())
+    }
+
+    return app.not_saved("someone else changed plan.csv. Yours is in {name}.")
   }
 
   app.saved(jobs)
+}
+
+// For when the program has to stop without asking. The planner didn't choose to save, so plan.csv
+// stays as it is.
+fn rescue(path: Path, app: App) {
+  if app.is_saved() { return }
+  name = folder.set_aside(path, app.current.plan) catch e {
+    Console.print(sheet.write(app.current.plan))
+    return Log.line("codeplan: can't keep the unsaved plan, so it's printed above: {e}")
+  }
+
+  Log.line("codeplan: the unsaved plan is in {name}")
 }
 
 // Takes over the terminal, runs the view until it ends, and then puts the terminal back.
@@ -59,11 +77,15 @@ fn main() -> u8 {
 
   var state = State { app: App.new(project), on_disk: Frozen.of(snapshot) }
   ending = run_on_screen(path, edit state) catch e {
+    rescue(path, state.app)
     return io.report(1, "codeplan: can't use the terminal: {e}")
   }
 
   match ending {
     :quit => 0
-    :interrupted => 130  // as a shell reports Ctrl-C
+    :interrupted => {
+      rescue(path, state.app)
+      130  // as a shell reports Ctrl-C
+    }
   }
 }

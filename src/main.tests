@@ -78,3 +78,54 @@ test "a save that fails says so, doesn't quit, and can be tried again" with scen
     press(program, "s", "Saved, with 1 job")
   })
 }
+
+fn field_with(code: Int) -> Text { field.replace("Mill,0,0,1", "Mill,0,0,{code}") }
+
+test "Ctrl-C and signals set unsaved work aside, and the next sitting says so" with scenarios {
+  in_town(() => {
+    first = start()
+    first.type_text("7\r\x03")
+    expect first.wait_for_exit(5s) == 130
+
+    second = start()
+    press(second, "", "Earlier work was set aside in unsaved-1.csv.")
+    press(second, "8\r", "(unsaved)")
+    second.signal(each(:term, :hup))
+    expect second.wait_for_exit(10s) is not none
+    expect read_file("town/unsaved-1.csv") == field_with(7)
+    expect read_file("town/unsaved-2.csv") == field_with(8)
+    expect read_file("town/plan.csv") is none
+  })
+}
+
+test "work that can't be set aside is printed" with scenarios {
+  in_town(() => {
+    program = start()
+    scenarios.main_host().edit_disk(disk => disk.free_bytes = 0)
+    program.type_text("7\r\x03")
+    expect program.wait_for_exit(5s) == 130 and program.terminal_output().contains("Mill,0,0,7")
+  })
+}
+
+test "of two planners who save at once, one wins and the other's work is set aside" with scenarios {
+  in_town(() => {
+    (first, second) = (start(), start())
+    first.type_text("7\rs")
+    second.type_text("8\rs")
+    expect becomes_true(5s, () => read_file("town/unsaved-1.csv") is not none)
+
+    (kept, lost, loser) = if read_file("town/plan.csv") == field_with(7) {
+      (7, 8, second)
+    } else {
+      (8, 7, first)
+    }
+
+    press(loser, "", "someone else changed plan.csv. Yours is in unsaved-1.csv.")
+    expect read_file("town/plan.csv") == field_with(kept)
+    expect read_file("town/unsaved-1.csv") == field_with(lost)
+    expect becomes_true(
+      5s,
+      () => read_file("town/changes.csv")?.ends_with("set code,1,{kept}\n") == true,
+    )
+  })
+}
