@@ -1,21 +1,56 @@
-// Types into the built program, PROGRAM, on a terminal of its own, and checks what it draws.
-//
-// Keep this to starting, a key or two and quitting. Test whole screens with a ui.Session.
+// Types into the built program, PROGRAM, on a terminal of its own. The network is as large as a
+// country's, with the largest pool, and each command is run on it.
 import exec
+import io
 import net
 import settings
 import tasks
 import extra/tui
 
-// Plays the program's output on `screen`, which is a terminal emulator, until that shows `text`.
-fn wait_for(terminal: net.Conn, edit screen: tui.Pane, text: Str) {
+const columns = 250
+const rows = 200
+
+fn name(column: Int, row: Int) -> Text { "S{column}-{row}" }
+
+// 50,000 antennas on a grid, each with up to 24 neighbors. Codes repeat every five, which is just
+// out of reach, apart from the last antenna's, which is its western neighbor's.
+fn network() -> Text {
+  var text = "name,east,north,code,phases,neighbors\n"
+  for row in 0..rows {
+    for column in 0..columns {
+      is_last = row == rows - 1 and column == columns - 1
+      code = (if is_last { column - 1 } else { column }) % 5 + row % 5 * 5
+      text.add(
+        "{name(column, row)},{column * 500},{row * 500},{code},{if is_last { 5 } else { 1 }}-5,"
+      )
+      for y in max(row - 2, 0)..min(row + 3, rows) {
+        for x in max(column - 2, 0)..min(column + 3, columns) {
+          if (x, y) != (column, row) { text.add(" {name(x, y)}") }
+        }
+      }
+
+      text.add("\n")
+    }
+  }
+
+  text
+}
+
+// Types the keys, and plays the output on `screen`, a terminal emulator, until that shows `text`.
+fn press(terminal: net.Conn, edit screen: tui.Pane, keys: Str, text: Str) {
+  start = Clock.monotonic()
+  terminal.add(keys.bytes)
   while not screen.frame(0).text().contains(text) {
-    output = tasks.limit_waits(10s, () => terminal.next()) catch _ { none }
+    output = tasks.limit_waits(60s, () => terminal.next()) catch _ { none }
     _ = screen.push(output else panic("it didn't show {text}, but {screen.frame(0).text()}"))
   }
+
+  Console.print("{(Clock.monotonic() - start).ms()} ms until: {text}")
 }
 
 fn main() {
+  io.save("field.csv", network())
+  io.save("pool.txt", "0-65535")
   program = settings.program("PROGRAM") else panic("PROGRAM isn't set")
   options = exec.Start {
     input: :terminal,
@@ -28,10 +63,27 @@ fn main() {
   :started(child) = exec.start("{program} .", options) else panic("it didn't start")
   terminal = Exec.stream(child, :input) else panic("it has no terminal")
   var screen = tui.Pane.new(80, 24, 0)
-  wait_for(terminal, edit screen, "Antennas")
+
+  // The pair clashes once as neighbors, and at each of the 7 neighbors that they have in common.
+  press(terminal, edit screen, "", "4: none  5: 8")
+  press(terminal, edit screen, "\x1b[B", "Clashes of S1-0")
+  press(terminal, edit screen, "n", "Clashes of S247-197")
+  press(terminal, edit screen, "/249-199\r", "Phase 5: neighbor S248-199 has 23 too")
+  press(terminal, edit screen, "7", "as typed")
+  press(terminal, edit screen, "7\r", "5: none")
+  press(terminal, edit screen, "u", "5: 8")
+  press(terminal, edit screen, "f\r", "now has code 25")
+  press(terminal, edit screen, "n", "no clash in any phase")
+  press(terminal, edit screen, "aNew\r", "Clashes of New")
+  press(terminal, edit screen, "x", "Removed New")
+  press(terminal, edit screen, "c", "Change list: 1 job")
+  press(terminal, edit screen, "\x1bs", "Saved, with 1 job")
   terminal.add("q".bytes)
 
   // Read to the end, since it can't end while the terminal's buffer is full.
   while tasks.limit_waits(10s, () => terminal.next()) is not none {}
   if not exec.wait_for_end(child) is :exited(0) { panic("it didn't end cleanly") }
+  if not io.read_text("changes.csv").ends_with("to\n5,S249-199,set code,23,25\n") {
+    panic("the change list is wrong")
+  }
 }
