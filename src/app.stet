@@ -10,10 +10,6 @@ import ./plan { Antenna, Code, Phase, Plan, Row }
 // A plan, and how many clashes each of its phases has. No two versions have one number.
 pub data Version { number: Int, plan: Plan, counts: List<(Phase, Int)> }
 
-fn Version.of(number: Int, take plan: Plan) -> Version {
-  Version { number, counts: clashes.count_by_phase(plan), plan }
-}
-
 // A version to go back to, and the row whose edit lies between it and the next.
 data Step { version: Frozen<Version>, row: Row }
 
@@ -53,7 +49,7 @@ pub fn App.new(take project: Project) -> App {
   App {
     field: Frozen.of(field),
     pool: Frozen.of(pool),
-    current: Frozen.of(Version.of(0, plan)),
+    current: Frozen.of(Version { number: 0, counts: clashes.count_by_phase(plan), plan }),
     notice,
   }
 }
@@ -215,14 +211,13 @@ pub fn App.take_code(edit self, code: Code) {
   @notice = :info("{@current.plan.antennas[@row].name} now has code {code}.")
 }
 
+// `plan` may differ from the current one only in the selected antenna and its links.
 fn App.change_to(edit self, take plan: Plan) {
   if plan == @current.plan { return }
   @last_number += 1
-  @past.push(Step {
-    version: replace(edit @current, Frozen.of(Version.of(@last_number, plan))),
-    row: @row,
-  })
-
+  counts = clashes.recount(@current.counts, @current.plan, plan, @row)
+  next = Frozen.of(Version { number: @last_number, plan, counts })
+  @past.push(Step { version: replace(edit @current, next), row: @row })
   @future.clear()
 }
 

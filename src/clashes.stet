@@ -151,3 +151,20 @@ pub fn count_by_phase(plan: Plan) -> List<(Phase, Int)> {
 
   counts.into_list().sorted()
 }
+
+// Gives what `count_by_phase(after)` would, from the `counts` of `before`, without visiting every
+// clash. The plans may differ only in one antenna and its links: `row` was edited, added at the end
+// or removed. That can't start or end a clash in which it has no part.
+pub fn recount(counts: [(Phase, Int)], before: Plan, after: Plan, row: Row) -> List<(Phase, Int)> {
+  var totals = Map.of(counts, count => count)
+  if before.size() >= after.size() {
+    for entry in by_phase(before, row) { totals[entry.phase] -= entry.clashes.size }
+  }
+
+  if after.size() >= before.size() {
+    for entry in by_phase(after, row) { totals.get_or_insert(entry.phase, 0) += entry.clashes.size }
+  }
+
+  totals.retain((phase, _) => after.antennas.any(antenna => antenna.phases.has(phase)))
+  totals.into_list().sorted()
+}

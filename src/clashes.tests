@@ -1,4 +1,5 @@
-import ./samples { DrawnPlan, build, line_of }
+import ./plan { Antenna }
+import ./samples { DrawnPlan, Few, build, line_of }
 
 fn troubled_phases(plan: Plan, row: Row) -> List<Phase> {
   by_phase(plan, row).filter(entry => not entry.clashes.is_empty()).map(entry => entry.phase)
@@ -54,4 +55,41 @@ test "each clash is counted once" (drawn: DrawnPlan) {
   plan = build(drawn)
   phases = Set.of(plan.antennas.flat_map(antenna => antenna.phases)).keys().sorted()
   expect count_by_phase(plan) == phases.map(phase => (phase, slow_count(plan, phase)))
+}
+
+type Edit = recode(Few?) | rephase(Few, Few) | relink(u8) | add(Few) | remove
+
+// Returns the row that the edit was about.
+fn apply(edit plan: Plan, change: Edit, row: Row) -> Row {
+  match change {
+    :recode(code) => plan = plan.with_code(row, code)
+    :rephase(first, more) => {
+      plan.set(row, Antenna {
+        ..plan.antennas[row].value,
+        phases: List.filled_by(more + 1, at => Phase(first + at + 1)),
+      })
+    }
+    :relink(bits) => {
+      rows = List.filled_by(min(plan.size(), 8), other => Row(other))
+      plan.set_neighbors(row, rows.filter(other => other != row and ((bits >> other) & 1) == 1))
+    }
+    :add(phase) => {
+      plan.add(Antenna { name: "New", phases: [phase + 1] })
+      return plan.size() - 1
+    }
+    :remove => plan.remove(row)
+  }
+
+  row
+}
+
+test "the counts stay right from edit to edit" (drawn: DrawnPlan, edits: List<(Edit, u8)>) {
+  var plan = build(drawn), counts = count_by_phase(plan)
+  for (change, pick) in edits {
+    if plan.size() == 0 { return }
+    before = copy plan
+    row = apply(edit plan, change, Int(pick) % plan.size())
+    counts = recount(counts, before, plan, row)
+    expect counts == count_by_phase(plan)
+  }
 }

@@ -1,3 +1,4 @@
+import ./clashes
 import ./folder { Project }
 import ./sheet
 
@@ -232,11 +233,12 @@ const any_key: List<Text> =
     ' '
   ).map(key => copy key)
 
-test "no keys lose the selection, or get past undo" (choices: List<u8>) {
+test "no keys lose the selection, spoil the counts or get past undo" (choices: List<u8>) {
   var desk = Desk.new()
   for choice in choices.first_items(60) {
     _ = desk.press(any_key[Int(choice) % any_key.size])
     expect desk.app.has_selection() or desk.app.current.plan.size() == 0
+    expect desk.app.current.counts == clashes.count_by_phase(desk.app.current.plan)
   }
 
   for _ in choices { desk.app.undo() }
