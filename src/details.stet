@@ -12,6 +12,7 @@ data Line { phases: Text, clash: Clash? }
 
 pub fn clash_list(plan: Plan, row: Row) {
   lines = clash_lines(plan, row)
+  if ui.has_changed("antenna", plan.antennas[row].name) { ui.scroll_to("clashes", 0) }
   ui.scroll_list("clashes", lines.size, at => {
     line = lines[at]
     if line.clash is some(clash) {

@@ -67,16 +67,16 @@ fn panels_for(edit app: App, plan: Plan, qualifier: Str) {
     ui.panel("Free codes: {free.size} of {app.pool.value.size}", width: :percent(38), () => {
       selected = if ui.has_focus("codes") { app.choice } else { 0 }
       app.choice = details.code_list(plan, app.row, free, selected)
-      if not free.is_empty()
-          and app.prompt is none
-          and ui.is_pressed(:enter, help: "take this code") {
+      if not free.is_empty() and app.prompt is none and ui.is_pressed(:enter, help: "take") {
         app.take_code(free[app.choice].code)
         ui.focus("table")
       }
     })
   })
 
-  if app.prompt is none and ui.is_pressed(:char('f'), help: "free codes") {
+  if app.prompt is none
+      and not ui.has_focus("codes")
+      and ui.is_pressed(:char('f'), help: "free codes") {
     if free.is_empty() { app.warn("No code is free for {name}.") } else { ui.focus("codes") }
   }
 }

@@ -259,3 +259,19 @@ test "q asks first only if there's something to lose" {
   _ = desk.press("sq")
   expect desk.session.has_quit()
 }
+
+test "a long list of clashes scrolls, and starts at its top for the next antenna" {
+  others = List.filled_by(9, at => "N{at}")
+  var desk = Desk.new(
+    "{header}Hub,0,0,1,1,{others.join(" ")}\n{others.map(name => "{name},0,0,1,1,\n").join("")}"
+  )
+  expect not desk.press("").contains("confused by N7 and N8")
+  expect desk.press("\t\x1b[F").contains("confused by N7 and N8")
+  expect desk.press("n").contains("neighbor Hub has 1 too")
+}
+
+test "the line of keys fits 80 columns" {
+  var desk = Desk.new()
+  last_line = desk.press(each("", "f", "\t")).trim().lines().last() else ""
+  expect last_line.contains("n next clash") and last_line.ends_with("q quit")
+}
