@@ -15,3 +15,21 @@
 4. If A is a neighbor of B, then B is a neighbor of A.
 5. Crews who carry out the change list end up with just my plan, in time for each phase.
 6. My work isn't lost unless I say so, and saving it doesn't overwrite someone else's.
+
+## Other rules
+- A reuse distance is a straight line, rounded down. Codes that tie are listed from the lowest.
+- A pair has one clash for being neighbors, and one for each common neighbor that it confuses.
+- An antenna without a code clashes with nothing, but can be confused.
+- A code that clashes can be typed, and saved with a warning. One outside the pool can't be typed,
+  but is kept if a file has it.
+- A name is one word, without commas or semicolons. Capitals matter, except in a search.
+- Antennas are matched by name, so one that's in field.csv can't be renamed. One that's in field.csv
+  and not in plan.csv is listed for removal, even if it only reached field.csv later.
+- A new antenna starts with the selected one's position and phases, and no code or neighbors.
+- A link that a file lists at one end holds at both. That's no job for the crews.
+- A job is due before the antenna's first phase. A change of phases is due before the first that
+  differs, and a new link, which is a job at each end, before the later of the two first phases.
+- field.csv may have other columns. plan.csv may not, since saving would drop them.
+- A file with a mistake isn't opened: the program says where it is, and exits with 1.
+- If changes.csv doesn't match the two tables, the program says so when it starts.
+- If unsaved work can't be set aside when the program is stopped, it's printed.
