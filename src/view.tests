@@ -73,6 +73,14 @@ test "the selected antenna's clashes are shown phase by phase" {
   expect middle.contains("Phase 3: confused by Dock and Park, both 1")
 }
 
+test "a pair of neighbors is shown to confuse a third as well" {
+  var desk = Desk.new("{header}A,0,0,1,1,B C\nB,0,0,1,1,C\nC,0,0,2,1,\n")
+  screen = desk.press("")
+  expect screen.contains("Clashes by phase 1: 2")
+  expect screen.contains("Phase 1: neighbor B has 1 too")
+  expect screen.contains("Phase 1: B has 1 too, which confuses C")
+}
+
 // The rows of the panel at the bottom right.
 fn free_codes(screen: Str) -> List<Text> {
   rows = screen.lines().filter_map(line => line.cut_text("││").1)
