@@ -1,4 +1,4 @@
-import ./samples { DrawnPlan, build }
+import ./samples { DrawnPlan, Rollout, build, phases_of }
 
 fn table_of(rows: Str) -> Plan {
   sheet.read("name,east,north,code,phases,neighbors\n{rows}", :refuse)
@@ -26,6 +26,30 @@ test "the list gives each job, by phase" {
 test "the order of rows and of neighbors is no change" {
   field = table_of("A,0,0,1,1,B C\nB,0,0,2,1,\nC,0,0,3,1,\n")
   expect between(field, table_of("C,0,0,3,1,A\nB,0,0,2,1,A\nA,0,0,1,1,\n")).is_empty()
+}
+
+test "a change of phases is due before the first that differs, however late" {
+  last = each(2..=99)
+  (longer, shorter) = (table_of("A,0,0,1,1-{last},\n"), table_of("A,0,0,1,1-{last - 1},\n"))
+  changes = if each(true, false) { between(longer, shorter) } else { between(shorter, longer) }
+  expect changes.map(change => (Int(change.phase), change.action)) == [(last, Action.set_phases)]
+}
+
+test "late jobs are in the order of their phases' numbers" {
+  field = table_of("A,0,0,1,10 99,B\nB,0,0,2,9,\nOld,0,0,3,98-99,\nC,0,0,4,99,\n")
+  plan = table_of("A,0,0,5,10 50,C\nB,1,0,2,9,\nC,0,0,4,99,\n")
+  expect to_csv(between(field, plan)) == """
+    before_phase,antenna,action,from,to
+    9,B,move,E 0 N 0,E 1 N 0
+    9,B,drop neighbor,A,
+    10,A,set code,1,5
+    10,A,drop neighbor,B,
+    50,A,set phases,10 99,10 50
+    98,Old,remove,E 0 N 0,
+    99,A,add neighbor,,C
+    99,C,add neighbor,,A
+
+    """
 }
 
 // An antenna as a crew finds it.
@@ -61,7 +85,7 @@ fn carry_out(edit masts: Map<Text, Mast>, change: Change) {
 
 // The part of the network that operates in a phase.
 fn on_air(masts: Map<Text, Mast>, phase: Int) -> Map<Text, Mast> {
-  operating = masts.filter((_, mast) => mast.phases.contains("{phase}"))
+  operating = masts.filter((_, mast) => mast.phases.words().has("{phase}"))
   Map.of_pairs(operating.map((name, mast) => {
     (
       copy name,
@@ -74,13 +98,14 @@ test "crews who follow the list have the plan on the air in each phase" (
   first: DrawnPlan,
   second: DrawnPlan,
   removed: u8,
+  rollout: Rollout,
 ) {
-  field = build(first)
-  var plan = build(second), masts = masts_of(field)
+  field = build(first, rollout)
+  var plan = build(second, rollout), masts = masts_of(field)
   plan.remove(Int(removed) % plan.size())
   changes = between(field, plan)
   expect changes.map(change => change.phase).is_sorted()
-  for phase in 1..=3 {
+  for phase in phases_of(rollout) {
     for change in changes.filter(change => change.phase == phase) { carry_out(edit masts, change) }
     expect on_air(masts, phase) == on_air(masts_of(plan), phase)
   }

@@ -1,5 +1,5 @@
 import ./plan { Antenna }
-import ./samples { DrawnPlan, Few, build, line_of }
+import ./samples { DrawnPlan, Few, Gap, Rollout, build, line_of }
 
 fn troubled_phases(plan: Plan, row: Row) -> List<Phase> {
   by_phase(plan, row).filter(entry => not entry.clashes.is_empty()).map(entry => entry.phase)
@@ -51,22 +51,22 @@ fn slow_count(plan: Plan, phase: Phase) -> Int {
   count
 }
 
-test "each clash is counted once" (drawn: DrawnPlan) {
-  plan = build(drawn)
+test "each clash is counted once" (drawn: DrawnPlan, rollout: Rollout) {
+  plan = build(drawn, rollout)
   phases = Set.of(plan.antennas.flat_map(antenna => antenna.phases)).keys().sorted()
   expect count_by_phase(plan) == phases.map(phase => (phase, slow_count(plan, phase)))
 }
 
 type Edit = recode(Few?) | rephase(Few, Few) | relink(u8) | add(Few) | remove
 
-// Returns the row that the edit was about.
-fn apply(edit plan: Plan, change: Edit, row: Row) -> Row {
+// Returns the row that the edit was about. An edit's phases are counted from `start`.
+fn apply(edit plan: Plan, change: Edit, row: Row, start: Gap) -> Row {
   match change {
     :recode(code) => plan = plan.with_code(row, code)
     :rephase(first, more) => {
       plan.set(row, Antenna {
         ..plan.antennas[row].value,
-        phases: List.filled_by(more + 1, at => Phase(first + at + 1)),
+        phases: List.filled_by(more + 1, at => Phase(Int(start) + first + at)),
       })
     }
     :relink(bits) => {
@@ -74,7 +74,7 @@ fn apply(edit plan: Plan, change: Edit, row: Row) -> Row {
       plan.set_neighbors(row, rows.filter(other => other != row and ((bits >> other) & 1) == 1))
     }
     :add(phase) => {
-      plan.add(Antenna { name: "New", phases: [phase + 1] })
+      plan.add(Antenna { name: "New", phases: [Int(start) + phase] })
       return plan.size() - 1
     }
     :remove => plan.remove(row)
@@ -83,12 +83,16 @@ fn apply(edit plan: Plan, change: Edit, row: Row) -> Row {
   row
 }
 
-test "the counts stay right from edit to edit" (drawn: DrawnPlan, edits: List<(Edit, u8)>) {
-  var plan = build(drawn), counts = count_by_phase(plan)
+test "the counts stay right from edit to edit" (
+  drawn: DrawnPlan,
+  start: Gap,
+  edits: List<(Edit, u8)>,
+) {
+  var plan = build(drawn, [start, 1, 1]), counts = count_by_phase(plan)
   for (change, pick) in edits {
     if plan.size() == 0 { return }
     before = copy plan
-    row = apply(edit plan, change, Int(pick) % plan.size())
+    row = apply(edit plan, change, Int(pick) % plan.size(), start)
     counts = recount(counts, before, plan, row)
     expect counts == count_by_phase(plan)
   }

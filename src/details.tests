@@ -1,4 +1,4 @@
-import ./samples { DrawnPlan, build, line_of }
+import ./samples { DrawnPlan, Rollout, build, line_of }
 
 // The lines of an antenna's panel of clashes, on a screen that's tall enough for them all.
 fn panel(plan: Plan, row: Row) -> List<Text> {
@@ -51,9 +51,10 @@ fn slow_sentences(plan: Plan, row: Row, phase: Int) -> List<Text> {
 
 test "the panel has each clash once, in just the phases in which it happens" (
   drawn: DrawnPlan,
+  rollout: Rollout,
   pick: u8,
 ) {
-  plan = build(drawn)
+  plan = build(drawn, rollout)
   row = Int(pick) % plan.size()
   var shown = List<(Int, Text)>(), expected = List<(Int, Text)>()
   for line in panel(plan, row) {

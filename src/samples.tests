@@ -20,12 +20,20 @@ pub type PhaseBits = Int where 1 <= it <= 7
 pub data DrawnAntenna { east: Few, north: Few, code: Few?, phase_bits: PhaseBits, links: u8 }
 pub type DrawnPlan = List<DrawnAntenna> where 1 <= it.size <= 8
 
-pub fn build(drawn: DrawnPlan) -> Plan {
+// Which three phases a drawn plan has. Each is given by how far it is from the one before.
+pub type Gap = Int where 1 <= it <= 33
+pub type Rollout = [Gap; 3]
+
+pub fn phases_of(rollout: Rollout) -> List<Phase> {
+  [rollout[0], Int(rollout[0]) + rollout[1], Int(rollout[0]) + rollout[1] + rollout[2]]
+}
+
+pub fn build(drawn: DrawnPlan, rollout: Rollout = [1, 1, 1]) -> Plan {
   var plan = Plan.new()
   for row, antenna in drawn {
     var phases = List<Phase>()
-    for phase in 1..=3 {
-      if ((antenna.phase_bits >> (phase - 1)) & 1) == 1 { phases.push(phase) }
+    for at, phase in phases_of(rollout) {
+      if ((antenna.phase_bits >> at) & 1) == 1 { phases.push(phase) }
     }
 
     plan.add(Antenna {

@@ -1,4 +1,4 @@
-import ./samples { DrawnPlan, build }
+import ./samples { DrawnPlan, Rollout, build }
 
 const header = "name,east,north,code,phases,neighbors\n"
 
@@ -38,8 +38,8 @@ fn all_cells(plan: Plan) -> List<List<Text>> {
   List.filled_by(plan.size(), row => Column.all.map(column => cells.text(plan, row, column)))
 }
 
-test "a saved plan reads back the same" (drawn: DrawnPlan, name: Text) {
-  var plan = build(drawn)
+test "a saved plan reads back the same" (drawn: DrawnPlan, rollout: Rollout, name: Text) {
+  var plan = build(drawn, rollout)
   cells.set(edit plan, 0, :name, name) catch _ {}  // Most generated names are valid.
   expect all_cells(read(write(plan), :refuse)) == all_cells(plan)
 }
