@@ -18,6 +18,7 @@
 
 ## Other rules
 - A reuse distance is a straight line, rounded down. Codes that tie are listed from the lowest.
+- The list of free codes starts at the best one, each time that it's opened and for each antenna.
 - A pair has one clash for being neighbors, and one for each common neighbor that it confuses.
 - An antenna without a code clashes with nothing, but can be confused.
 - A code that clashes can be typed, and saved with a warning. One outside the pool can't be typed,

@@ -65,7 +65,9 @@ fn panels_for(edit app: App, plan: Plan, qualifier: Str) {
   ui.row(height: :percent(36), () => {
     ui.panel("Clashes of {name}{qualifier}", width: :fill, () => details.clash_list(plan, app.row))
     ui.panel("Free codes: {free.size} of {app.pool.value.size}", width: :percent(38), () => {
-      selected = if ui.has_focus("codes") { app.choice } else { 0 }
+      // Keys such as n select another antenna while this list keeps the focus.
+      is_another = ui.has_changed("choosing for", name)
+      selected = if ui.has_focus("codes") and not is_another { app.choice } else { 0 }
       app.choice = details.code_list(plan, app.row, free, selected)
       if not free.is_empty() and app.prompt is none and ui.is_pressed(:enter, help: "take") {
         app.take_code(free[app.choice].code)

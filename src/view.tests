@@ -98,6 +98,8 @@ test "it says so when no code is free" {
     Desk.new("{header}Hub,0,0,,1,A B C D\nA,0,0,1,1,\nB,0,0,2,1,\nC,0,0,3,1,\nD,0,0,4,1,\n")
   screen = desk.press("")
   expect screen.contains("Free codes: 0 of 4") and screen.contains("No code is free.")
+  expect desk.press("f").contains("No code is free for Hub.")
+  expect desk.session.focused_name() == "table"
 }
 
 test "typing in a cell shows its clashes before it's entered" {
@@ -144,6 +146,36 @@ test "f chooses among the free codes" {
   screen = desk.press("\r")
   expect screen.contains("Dock now has code 3.") and screen.contains("1: none 2: none 3: none")
   expect desk.session.focused_name() == "table"
+}
+
+// A and B never operate together, so what one takes doesn't change the other's list.
+const apart = "{header}A,0,0,,1,\nB,0,0,2,2,C\nC,0,0,2,2,\n"
+
+test "f opens at the best code, whatever was chosen before" {
+  var desk = Desk.new(apart)
+  _ = desk.press("f{down}{down}{each("\r", escape)}")
+  expect desk.press("{down}{each("f", "\t\t")}\r").contains("B now has code 1.")
+}
+
+test "f opens at the best code for the same antenna too" {
+  var desk = Desk.new(apart)
+  expect desk.press("f{down}{down}\r").contains("A now has code 3.")
+  expect desk.press("f\r").contains("A now has code 1.")
+}
+
+test "a choice doesn't carry over when another antenna is selected with the list open" {
+  var desk = Desk.new(apart)
+  expect desk.press("f{down}{down}{each("n", "x")}").contains("Clashes of B")
+  expect desk.press("{each("", "f")}\r").contains("B now has code 1.")
+}
+
+test "Enter takes the code at each place in the list" {
+  var desk = Desk.new()
+  listed = free_codes(desk.press("/Farm\r"))
+  expect listed == ["*3 unused", "4 unused", "2 5.1 km Hill", "1 5.0 km Mill"]
+  place = each(0..4)
+  _ = desk.press("f{down.repeat(place)}\r")
+  expect desk.app.current.plan.antennas[4].code == [3, 4, 2, 1][place]
 }
 
 test "edits are undone and redone, at their rows" {
