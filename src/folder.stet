@@ -77,7 +77,16 @@ fn read_if_there(folder: Path, name: Str) -> Text? {
 // and writes nothing, if plan.csv no longer holds what `on_disk` does.
 pub fn save(folder: Path, edit on_disk: Frozen<Snapshot>, field: Plan, plan: Plan) -> Size {
   bytes = sheet.write(plan).into_bytes()
-  on_disk.value.replace_if_unchanged("{folder}/plan.csv", bytes)
+  path: Path = "{folder}/plan.csv"
+  on_disk.value.replace_if_unchanged(path, bytes) catch e {
+    // A sync can fail after the file was replaced. That mustn't pass for someone else's save later.
+    if e.reason is not :changed and ((io.read(path) == bytes) catch _ { false }) {
+      on_disk = Frozen.of(Snapshot { bytes })
+    }
+
+    fail e
+  }
+
   on_disk = Frozen.of(Snapshot { bytes })
 
   list = changes.between(field, plan)

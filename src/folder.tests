@@ -77,3 +77,18 @@ test "after a power cut the plan is whole, and a list that doesn't match it is n
   expect found.is_list_stale == (has_new_plan != has_new_list)
   if is_saved { expect has_new_plan and has_new_list }
 }
+
+test "a save works the second time, wherever the disk failed the first" {
+  put("field.csv", "{header}A,0,0,1,1,\n")
+  (project, snapshot) = open("town")
+  var on_disk = Frozen.of(snapshot)
+
+  Disk.failing_changes = [each(0..20)]
+  _ = save("town", edit on_disk, project.field, recoded(project)) catch _ { 0 }
+  Disk.failing_changes = []
+
+  latest = project.plan.with_code(0, each(2, 3))
+  expect save("town", edit on_disk, project.field, latest) == 1
+  (found, _) = open("town")
+  expect found.plan == latest and not found.is_list_stale
+}

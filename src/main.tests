@@ -81,6 +81,58 @@ test "a save that fails says so, doesn't quit, and can be tried again" with scen
 
 fn field_with(code: Int) -> Text { field.replace("Mill,0,0,1", "Mill,0,0,{code}") }
 
+test "after half a save, undoing the edit leaves work to be saved" with scenarios {
+  in_town(() => {
+    program = start()
+    scenarios.main_host().edit_disk(disk => disk.denied = ["town/changes.csv"])
+    press(program, "7\rs", "Not saved")
+    expect read_file("town/plan.csv") == field_with(7)
+    press(program, "uq", "Save before quitting?")
+
+    scenarios.main_host().edit_disk(disk => disk.denied = [])
+    program.type_text("s")
+    expect program.wait_for_exit(5s) == 0 and read_file("town/plan.csv") == field
+  })
+}
+
+test "a change list that doesn't match is pointed out, and s writes it" with scenarios {
+  in_town(() => {
+    write_file("town/plan.csv", field_with(7))
+    program = start()
+    press(program, "", "changes.csv doesn't match the plan.")
+    press(program, "s", "Saved, with 1 job")
+    expect not screen(start()).contains("doesn't match")
+  })
+}
+
+test "a file that can't be read isn't taken for a missing one" with scenarios {
+  in_town(() => {
+    name = each("field.csv", "plan.csv", "pool.txt", "changes.csv")
+    scenarios.main_host().edit_disk(disk => disk.denied = ["town/{name}"])
+    result = run_command("town")
+    expect result.exit_code == 1 and result.stderr.contains(name)
+  })
+}
+
+test "someone else's save stays, however often I try to save" with scenarios {
+  in_town(() => {
+    program = start()
+    if each(false, true) { press(program, "6\rs", "Saved") }
+    write_file("town/plan.csv", field_with(8))
+    write_file("town/changes.csv", "their list")
+
+    scenarios.main_host().edit_disk(disk => disk.denied = ["town/unsaved-1.csv"])
+    press(program, "7\rs", "Not saved")
+    expect not screen(program).contains("Yours is in")
+    scenarios.main_host().edit_disk(disk => disk.denied = [])
+    press(program, "s", "Yours is in unsaved-1.csv.")
+    press(program, "qs", "Yours is in unsaved-2.csv.")
+    expect read_file("town/plan.csv") == field_with(8)
+    expect read_file("town/changes.csv") == "their list"
+    expect read_file("town/unsaved-2.csv") == field_with(7)
+  })
+}
+
 test "Ctrl-C and signals set unsaved work aside, and the next sitting says so" with scenarios {
   in_town(() => {
     first = start()
