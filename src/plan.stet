@@ -38,6 +38,8 @@ pub type Plan {
       other < @neighbors.size and other != row and @neighbors[other].value.has(row)
     }
   }
+  // No neighbor is listed twice.
+  claim every rows in @neighbors { rows.value.all_distinct(row => row) }
 
 pub fn Plan.new() -> Plan { Plan {} }
 
@@ -51,6 +53,9 @@ pub fn Plan.find(self, name: Str) -> Row? { @antennas.find_where(antenna => ante
 
 // Adds a last row, which has no neighbors.
 pub fn Plan.add(edit self, take antenna: Antenna) {
+  claim @antennas == old @antennas + [Frozen.of(antenna)]
+  claim every a: Row, b: Row { @are_neighbors(a, b) == (old self).are_neighbors(a, b) }
+
   @antennas.push(Frozen.of(antenna))
   @neighbors.push(Frozen.of(List<Row>()))
 }
@@ -58,6 +63,8 @@ pub fn Plan.add(edit self, take antenna: Antenna) {
 // Replaces an antenna, and keeps its links.
 pub fn Plan.set(edit self, row: Row, take antenna: Antenna) {
   require row < @size()
+  claim @antennas == (old @antennas).with_item_at(row, Frozen.of(antenna))
+  claim identical(@neighbors, old @neighbors)
 
   @antennas[row] = Frozen.of(antenna)
 }
@@ -96,24 +103,69 @@ pub fn Plan.unlink(edit self, one: Row, other: Row) {
 // Gives a row just these neighbors. The antennas that it gains or loses gain or lose it too.
 pub fn Plan.set_neighbors(edit self, row: Row, wanted: [Row]) {
   require row < @size() and wanted.all(other => other < @size() and other != row)
+  claim identical(@antennas, old @antennas)
+  claim every other: Row { @are_neighbors(row, other) == wanted.has(other) }
+
+  // The links between other antennas stay as they were.
+  claim every a: Row, b: Row {
+    if a != row and b != row { @are_neighbors(a, b) == (old self).are_neighbors(a, b) }
+  }
 
   former = copy @neighbors[row].value
-  for other in former {
+  for at, other in former {
+    invariant identical(@antennas, old @antennas)
+    invariant every b: Row {
+      @are_neighbors(row, b) == (former.has(b) and (wanted.has(b) or not former[..at].has(b)))
+    }
+
+    invariant every a: Row, b: Row {
+      if a != row and b != row { @are_neighbors(a, b) == (old self).are_neighbors(a, b) }
+    }
+
     if not wanted.has(other) { @unlink(row, other) }
   }
 
-  for other in wanted { @link(row, other) }
+  for at, other in wanted {
+    invariant identical(@antennas, old @antennas)
+    invariant every b: Row {
+      @are_neighbors(row, b) == (wanted[..at].has(b) or former.has(b) and wanted.has(b))
+    }
+
+    invariant every a: Row, b: Row {
+      if a != row and b != row { @are_neighbors(a, b) == (old self).are_neighbors(a, b) }
+    }
+
+    @link(row, other)
+  }
 }
 
 // Removes an antenna and its links. The rows below it move up.
 pub fn Plan.remove(edit self, removed: Row) {
   require removed < @size()
+  claim @antennas == (old @antennas).without(removed)
+
+  // The antennas that are left have just the links between them that they had.
+  claim every a in 0..@size(), b in 0..@size() {
+    @are_neighbors(a, b)
+      == (old @neighbors)[former_row(a, removed)].value.has(former_row(b, removed))
+  }
 
   @antennas.remove(removed)
   @neighbors.remove(removed)
   @neighbors = @neighbors.map(rows => Frozen.of(renumbered(rows.value, removed)))
 }
 
+// Where a row was before another was removed.
+spec fn former_row(row: Int, removed: Int) -> Int {
+  if row < removed { row } else { row + 1 }
+}
+
 fn renumbered(rows: [Row], removed: Row) -> List<Row> {
+  claim every row: Row {
+    result.has(row) == any was in rows { was == former_row(row, removed) }
+  }
+
+  claim if rows.all_distinct(row => row) { result.all_distinct(row => row) }
+
   rows.filter(row => row != removed).map(row => if row > removed { row - 1 } else { row })
 }
