@@ -177,6 +177,8 @@ pub fn App.enter(edit self) {
 
 // A new antenna is most often another sector of a site, so it starts from the selected one.
 fn App.add(edit self, take name: Text) {
+  proved require every antenna in @current.plan.antennas { antenna.name != name }
+
   var plan = copy @current.plan
   plan.add(
     if plan.antennas.get(@row) is some(selected) {

@@ -43,6 +43,10 @@ pub fn set(edit plan: Plan, row: Row, column: Column, typed: Str) {
 
 // Reads a name that no antenna has, apart from the one that's being renamed.
 pub fn unused_name(plan: Plan, typed: Str, renamed: Row? = none) -> Text {
+  claim if succeeds {
+    every row, antenna in plan.antennas { renamed == row or antenna.name != result }
+  }
+
   name = parse_name(typed)
   if plan.find(name) is some(row) and renamed != row { fail name_taken(name) }
   name

@@ -74,7 +74,8 @@ fn apply(edit plan: Plan, change: Edit, row: Row, start: Gap) -> Row {
       plan.set_neighbors(row, rows.filter(other => other != row and ((bits >> other) & 1) == 1))
     }
     :add(phase) => {
-      plan.add(Antenna { name: "New", phases: [Int(start) + phase] })
+      name = "{plan.antennas.map(antenna => copy antenna.name).max() else ""}+"  // It's unused.
+      plan.add(Antenna { name, phases: [Int(start) + phase] })
       return plan.size() - 1
     }
     :remove => plan.remove(row)

@@ -32,6 +32,10 @@ pub type Plan {
   pub readonly neighbors: List<Frozen<List<Row>>> = [],
 }
   claim @neighbors.size == @antennas.size
+  // No two antennas have one name.
+  claim every row in 0..@antennas.size {
+    every other in 0..row { @antennas[other].name != @antennas[row].name }
+  }
   // Links hold in both directions, between two different antennas of the table.
   claim every row in 0..@neighbors.size {
     every other in @neighbors[row].value {
@@ -53,6 +57,7 @@ pub fn Plan.find(self, name: Str) -> Row? { @antennas.find_where(antenna => ante
 
 // Adds a last row, which has no neighbors.
 pub fn Plan.add(edit self, take antenna: Antenna) {
+  proved require every other in @antennas { other.name != antenna.name }
   claim @antennas == old @antennas + [Frozen.of(antenna)]
   claim every a: Row, b: Row { @are_neighbors(a, b) == (old self).are_neighbors(a, b) }
 
@@ -63,6 +68,7 @@ pub fn Plan.add(edit self, take antenna: Antenna) {
 // Replaces an antenna, and keeps its links.
 pub fn Plan.set(edit self, row: Row, take antenna: Antenna) {
   require row < @size()
+  proved require every at, other in @antennas { at == row or other.name != antenna.name }
   claim @antennas == (old @antennas).with_item_at(row, Frozen.of(antenna))
   claim identical(@neighbors, old @neighbors)
 

@@ -16,6 +16,8 @@ pub fn read(text: Str, other_columns: OtherColumns) -> Plan {
   var plan = Plan.new(), rows = Map<Text, Row>(), pending = List<PendingLinks>()
   var reader = open(text, other_columns)
   while reader.next() catch e { fail malformed(e) } {
+    invariant every known in plan.antennas { rows.has(known.name) }
+
     if reader.row.all(cell => cell.is_blank()) { continue }
     antenna = read_antenna(reader) catch e { fail at_line(reader.line, e) }
     if rows.has(antenna.name) { fail at_line(reader.line, cells.name_taken(antenna.name)) }
