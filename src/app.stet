@@ -5,7 +5,7 @@ import ./changes { Change }
 import ./clashes
 import ./folder { Project }
 import ./numbers
-import ./plan { Antenna, Code, Phase, Plan, Row }
+import ./plan { Antenna, Code, Phase, Plan, Pool, Row }
 
 // A plan, and how many clashes each of its phases has. No two versions have one number.
 pub data Version { number: Int, plan: Plan, counts: List<(Phase, Int)> }
@@ -23,7 +23,7 @@ pub type Notice = info(Text) | warning(Text)
 // This is copied at every key, so all that's large is Frozen.
 pub type App {
   pub readonly field: Frozen<Plan>,
-  pub readonly pool: Frozen<List<Code>>,
+  pub readonly pool: Frozen<Pool>,
   pub readonly current: Frozen<Version>,
   past: List<Step> = [],
   future: List<Step> = [],

@@ -81,6 +81,8 @@ pub fn parse_code(typed: Str) -> Code? {
 }
 
 pub fn parse_phases(typed: Str) -> Phases {
+  claim never panics
+
   if numbers.parse(typed, 1, max_phase) is some(phases) and not phases.is_empty() {
     return phases.map(phase => Phase(phase))
   }

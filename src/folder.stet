@@ -3,17 +3,17 @@ import file_changes { Snapshot }
 import io
 import ./changes
 import ./numbers
-import ./plan { Code, Plan, max_code }
+import ./plan { Code, Plan, Pool, max_code }
 import ./sheet
 
 // LTE's physical cell identities.
 const usual_pool = "0-503"
 
-// `field` is the table that the crews have now. `pool` is in rising order.
+// `field` is the table that the crews have now.
 pub data Project {
   field: Plan,
   plan: Plan,
-  pool: List<Code>,
+  pool: Pool,
   is_list_stale: Bool = false,
   // The names of the files that `set_aside` has left.
   set_aside: List<Text> = [],
@@ -59,7 +59,7 @@ fn is_list_stale(folder: Path, field: Plan, plan: Plan) -> Bool {
   written != changes.to_csv(list).bytes
 }
 
-fn read_pool(folder: Path) -> List<Code> {
+fn read_pool(folder: Path) -> Pool {
   text = read_if_there(folder, "pool.txt") else usual_pool
   if numbers.parse(text.trim_prefix("\u{feff}"), 0, max_code) is some(codes)
       and not codes.is_empty() {

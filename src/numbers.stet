@@ -7,11 +7,24 @@ pub fn items(text: Str) -> List<Str> {
   text.split_in(separators).filter(item => not item.is_empty())
 }
 
+// Each number is greater than the one before it.
+pub fn is_rising(numbers: [Int]) -> Bool {
+  claim result == numbers.strictly_sorted((a, b) => a < b)
+
+  every at in 1..numbers.size { numbers[at - 1] < numbers[at] }
+}
+
 // Returns the numbers in rising order, each once. Returns none if an item isn't a number or a
 // rising range, or lies outside `low..=high`.
 pub fn parse(text: Str, low: u16, high: u16) -> List<Int>? {
+  claim if result is some(list) {
+    is_rising(list) and every number in list { low <= number <= high }
+  }
+
   var numbers = Set<Int>()
   for item in items(text) {
+    invariant every known in numbers { low <= known <= high }
+
     (start, end) = item.cut('-')
     first = try start.parse_digits(10)
     last = try (end else start).parse_digits(10)

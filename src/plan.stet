@@ -1,4 +1,5 @@
 // The planner's table: antennas, and the neighbor links between them.
+import ./numbers { is_rising }
 
 pub const max_code = 65_535
 pub const max_phase = 99
@@ -13,8 +14,11 @@ pub type Meters = Int where -max_meters <= it <= max_meters
 // An antenna's place in the table, from 0.
 pub type Row = Size
 
-// The phases in which an antenna operates, in rising order.
-pub type Phases = List<Phase> where it.size > 0
+// The phases in which an antenna operates. Jobs are due by the first, so it has to be the earliest.
+pub type Phases = List<Phase> where it.size > 0 and is_rising(it)
+
+// The codes that the planner may use.
+pub type Pool = List<Code> where is_rising(it)
 
 // `east` and `north` are its position on a map grid. It has no code until the planner gives it one.
 pub data Antenna {

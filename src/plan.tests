@@ -42,3 +42,9 @@ test "a removed antenna takes its links along, and leaves the others" {
   expect links(plan) == "AD CD DA DC"
   expect plan.find("C") == 1 and plan.find("B") is none
 }
+
+test "phases and the pool have to rise" {
+  expect Phases.of([1, 2, 99]) is not none and Pool.of([0, 65_535]) is not none
+  expect Phases.of([]) is none and Phases.of([2, 1]) is none and Phases.of([1, 3, 3]) is none
+  expect Pool.of([2, 1]) is none and Pool.of([0, 0]) is none
+}

@@ -1,6 +1,6 @@
 // Finds the codes that are free for an antenna, and ranks them by reuse distance.
 import ./clashes { Clash, is_clash, is_holder, operates }
-import ./plan { Antenna, Code, Phase, Plan, Row }
+import ./plan { Antenna, Code, Phase, Plan, Pool, Row }
 
 // The nearest antenna that already has a code, and how far away it is.
 pub data Reuse { row: Row, meters: Size }
@@ -46,9 +46,9 @@ pub spec fn is_nearest(plan: Plan, row: Row, code: Code, nearest: Reuse?) -> Boo
     }
 }
 
-// Returns the free codes of the pool, the farthest reuse first. Ties keep the pool's order. The
-// antenna's own code is among them if it's free.
-pub fn suggestions(plan: Plan, row: Row, pool: [Code]) -> List<Suggestion> {
+// Returns the free codes of the pool, the farthest reuse first. The antenna's own code is among
+// them if it's free.
+pub fn suggestions(plan: Plan, row: Row, pool: Pool) -> List<Suggestion> {
   require row < plan.size()
   claim every code: Code {
     result.any(suggestion => suggestion.code == code)
@@ -61,6 +61,15 @@ pub fn suggestions(plan: Plan, row: Row, pool: [Code]) -> List<Suggestion> {
       result[at].nearest is some(worse) and worse.meters <= better.meters
     }
   }
+
+  // Codes that tie come from the lowest, and no code comes twice.
+  claim every at in 1..result.size {
+    if result[at - 1].nearest?.meters == result[at].nearest?.meters {
+      result[at - 1].code < result[at].code
+    }
+  }
+
+  claim result.all_distinct(suggestion => suggestion.code)
 
   taken = taken_codes(plan, row)
   nearest = nearest_reuses(plan, row)

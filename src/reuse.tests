@@ -1,6 +1,6 @@
 import ./samples { DrawnPlan, build, line_of }
 
-fn codes_for(plan: Plan, row: Row, pool: [Code]) -> List<Code> {
+fn codes_for(plan: Plan, row: Row, pool: Pool) -> List<Code> {
   suggestions(plan, row, pool).map(suggestion => suggestion.code)
 }
 
@@ -12,6 +12,11 @@ test "unused codes come first, and then the farthest reuse" {
     Suggestion { code: 4, nearest: Reuse { row: 4, meters: 4000 } },
     Suggestion { code: 3, nearest: Reuse { row: 3, meters: 3000 } },
   ]
+}
+
+test "codes that are reused equally far away come from the lowest" {
+  plan = line_of([(4, [1]), (3, [1]), (none, [1]), (1, [1]), (2, [1])], [])
+  expect codes_for(plan, 2, [1, 2, 3, 4]) == [2, 4, 1, 3]
 }
 
 test "a code that clashes in just one phase isn't offered" {
@@ -41,7 +46,7 @@ test "distances are straight lines, up to the corners of the grid" {
 test "a code is offered just when taking it shows no clash" (drawn: DrawnPlan, pick: u8) {
   before = build(drawn)
   row = Int(pick) % before.size()
-  pool: List<Code> = [0, 1, 2, 3]
+  pool: Pool = [0, 1, 2, 3]
   harmless = pool.filter(code => {
     shown = clashes.by_phase(before.with_code(row, code), row).flat_map(entry => entry.clashes)
     shown.all(clash => clash.via == row)
