@@ -43,6 +43,9 @@ pub fn by_phase(plan: Plan, row: Row) -> List<PhaseClashes> {
     }
   }
 
+  // No clash is listed twice.
+  claim every entry in result { entry.clashes.all_distinct(clash => clash) }
+
   // Few antennas share a code, so it's quicker to walk the links once than once for each phase.
   candidates = ignoring_phases(plan, row)
   plan.antennas[row].phases.map(phase => PhaseClashes {
@@ -64,6 +67,8 @@ fn ignoring_phases(plan: Plan, row: Row) -> List<Clash> {
     result.has(clash) == (involves(clash, row) and is_shared_code(plan, clash))
   }
 
+  claim result.all_distinct(clash => clash)
+
   with_neighbors(plan, row) + across_neighbors(plan, row) + among_neighbors(plan, row)
 }
 
@@ -73,6 +78,8 @@ fn with_neighbors(plan: Plan, row: Row) -> List<Clash> {
     result.has(clash)
       == (clash.via is none and is_holder(clash, row) and is_shared_code(plan, clash))
   }
+
+  claim result.all_distinct(clash => clash)
 
   pairs(plan, row, plan.neighbors[row].value, none)
 }
@@ -84,6 +91,8 @@ fn across_neighbors(plan: Plan, row: Row) -> List<Clash> {
       == (clash.via is not none and is_holder(clash, row) and is_shared_code(plan, clash))
   }
 
+  claim result.all_distinct(clash => clash)
+
   neighbors = plan.neighbors[row].value
   var found = List<Clash>()
   for at, via in neighbors {
@@ -94,6 +103,8 @@ fn across_neighbors(plan: Plan, row: Row) -> List<Clash> {
           and is_holder(clash, row)
           and is_shared_code(plan, clash))
     }
+
+    invariant found.all_distinct(clash => clash)
 
     found += pairs(plan, row, plan.neighbors[via].value, via)
   }
@@ -107,6 +118,8 @@ fn among_neighbors(plan: Plan, row: Row) -> List<Clash> {
     result.has(clash) == (clash.via == row and is_shared_code(plan, clash))
   }
 
+  claim result.all_distinct(clash => clash)
+
   neighbors = plan.neighbors[row].value
   var found = List<Clash>()
   for at, first in neighbors {
@@ -114,6 +127,8 @@ fn among_neighbors(plan: Plan, row: Row) -> List<Clash> {
       found.has(clash)
         == (neighbors[..at].has(clash.first) and clash.via == row and is_shared_code(plan, clash))
     }
+
+    invariant found.all_distinct(clash => clash)
 
     found += pairs(plan, first, neighbors, row).filter(clash => clash.first == first)
   }
@@ -133,6 +148,8 @@ fn pairs(plan: Plan, row: Row, rows: [Row], via: Row?) -> List<Clash> {
         and plan.antennas[clash.first].code is not none
         and plan.antennas[clash.first].code == plan.antennas[clash.second].code)
   }
+
+  claim if rows.all_distinct(other => other) { result.all_distinct(clash => clash) }
 
   code = plan.antennas[row].code else return []
   rows
