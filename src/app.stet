@@ -2,7 +2,7 @@
 import unicode
 import ./cells { Column, Refusal }
 import ./changes { Change }
-import ./clashes
+import ./clashes { Clash, involves, is_clash }
 import ./folder { Project }
 import ./numbers
 import ./plan { Antenna, Code, Phase, Plan, Pool, Row }
@@ -88,10 +88,18 @@ pub fn App.previous_phase(edit self) {
 }
 
 // The phases in view in which the antenna has a part in a clash.
-pub fn App.troubled_phases(self, row: Row) -> List<Int> {
+pub fn App.troubled_phases(self, row: Row) -> List<Phase> {
+  require row < @current.plan.size()
+  claim every phase: Phase {
+    result.has(phase)
+      == ((@phase is none or @phase == phase) and any clash: Clash {
+        involves(clash, row) and is_clash(@current.plan, clash, phase)
+      })
+  }
+
   clashes.by_phase(@current.plan, row)
     .filter(entry => @is_in_view(entry.phase) and not entry.clashes.is_empty())
-    .map(entry => Int(entry.phase))
+    .map(entry => entry.phase)
 }
 
 pub fn App.is_in_view(self, phase: Phase) -> Bool { @phase is none or @phase == phase }

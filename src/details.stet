@@ -1,40 +1,94 @@
 // Draws what there is to know of one antenna: its clashes, and the codes that are free for it.
 import extra/term_ui as ui
 import extra/tui { Style }
-import ./clashes { Clash }
+import ./clashes { Clash, PhaseClashes, involves, is_clash }
 import ./grid { bad, good }
 import ./numbers
-import ./plan { Plan, Row }
+import ./plan { Phase, Plan, Row }
 import ./reuse { Suggestion }
 
 // `clash` is none on the one line of phases that have no clash.
-data Line { phases: Text, clash: Clash? }
+data Line { phases: List<Phase>, clash: Clash? }
 
 pub fn clash_list(plan: Plan, row: Row) {
   lines = clash_lines(plan, row)
   if ui.has_changed("antenna", plan.antennas[row].name) { ui.scroll_to("clashes", 0) }
   ui.scroll_list("clashes", lines.size, at => {
     line = lines[at]
+    noun = if line.phases.size == 1 { "Phase" } else { "Phases" }
+    heading = "{noun} {numbers.format(line.phases)}"
     if line.clash is some(clash) {
-      ui.text("{line.phases}: {describe(plan, row, clash)}", style: bad)
+      ui.text("{heading}: {describe(plan, row, clash)}", style: bad)
     } else {
-      ui.text("{line.phases}: no clash", style: good)
+      ui.text("{heading}: no clash", style: good)
     }
   })
 }
 
 // Successive phases with the same clashes share their lines.
 fn clash_lines(plan: Plan, row: Row) -> List<Line> {
-  var lines = List<Line>()
+  require row < plan.size()
+
+  // Each of the antenna's clashes has a line for each phase in which it happens, and for no other.
+  claim every clash: Clash, phase: Phase {
+    is_shown(result, clash, phase) == (involves(clash, row) and is_clash(plan, clash, phase))
+  }
+
+  // A phase is only said to have no clash if that's so.
+  claim every clash: Clash, phase: Phase {
+    if is_shown(result, none, phase) { not (involves(clash, row) and is_clash(plan, clash, phase)) }
+  }
+
   entries = clashes.by_phase(plan, row)
-  for alike in entries.chunks_by(entry => entry.clashes) {
-    noun = if alike.size == 1 { "Phase" } else { "Phases" }
-    phases = "{noun} {numbers.format(alike.map(entry => Int(entry.phase)))}"
-    if alike[0].clashes.is_empty() { lines.push(Line { phases, clash: none }) }
-    for clash in alike[0].clashes { lines.push(Line { phases, clash }) }
+  proof runs_are_alike(entries)
+  runs = entries.chunks_by(entry => entry.clashes)
+  var lines = List<Line>()
+  for at, alike in runs {
+    invariant every clash: Clash?, phase: Phase {
+      is_shown(lines, clash, phase) == any run in runs[..at] { is_listed(run, clash, phase) }
+    }
+
+    lines += shared_lines(alike)
+  }
+
+  prove every clash: Clash?, phase: Phase {
+    is_shown(lines, clash, phase) == is_listed(entries, clash, phase)
   }
 
   lines
+}
+
+spec fn is_shown(lines: [Line], clash: Clash?, phase: Phase) -> Bool {
+  any line in lines { line.clash == clash and line.phases.has(phase) }
+}
+
+spec fn is_listed(entries: [PhaseClashes], clash: Clash?, phase: Phase) -> Bool {
+  any entry in entries {
+    entry.phase == phase
+      and if clash is some(found) { entry.clashes.has(found) } else { entry.clashes.size == 0 }
+  }
+}
+
+fn shared_lines(alike: [PhaseClashes]) -> List<Line> {
+  proved require alike.size > 0 and every entry in alike { entry.clashes == alike[0].clashes }
+  claim every clash: Clash?, phase: Phase {
+    is_shown(result, clash, phase) == is_listed(alike, clash, phase)
+  }
+
+  phases = alike.map(entry => entry.phase)
+  if alike[0].clashes.is_empty() { return [Line { phases, clash: none }] }
+  alike[0].clashes.map(clash => Line { phases, clash })
+}
+
+proof fn runs_are_alike(entries: [PhaseClashes]) {
+  spec runs = entries.chunks_by(entry => entry.clashes)
+  claim every entry in entries {
+    any run in runs { run.has(entry) }
+  }
+
+  claim every run in runs {
+    every entry in run { entries.has(entry) and entry.clashes == run[0].clashes }
+  }
 }
 
 fn describe(plan: Plan, row: Row, clash: Clash) -> Text {
