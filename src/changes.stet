@@ -17,16 +17,100 @@ pub table Action | title: Str {
 // there's nothing to give.
 pub data Change { phase: Phase, antenna: Text, action: Action, from: Text = "", to: Text = "" }
 
+spec fn named(plan: Plan, name: Str) -> Antenna? {
+  row = try plan.find(name)
+  plan.antennas[row].value
+}
+
+spec fn are_linked(plan: Plan, name: Str, other: Str) -> Bool {
+  plan.find(name) is some(a) and plan.find(other) is some(b) and plan.are_neighbors(a, b)
+}
+
+// Whether the job is one that the crews need, with the right values and the right phase.
+spec fn is_needed(field: Plan, plan: Plan, change: Change) -> Bool {
+  match (named(field, change.antenna), named(plan, change.antenna)) {
+    (none, none) => false
+    (some(before), none) => is_removal(before, change)
+    (none, some(after)) =>
+      is_installation(after, change) or is_link_change(field, plan, after, change)
+    (some(before), some(after)) =>
+      is_alteration(before, after, change) or is_link_change(field, plan, after, change)
+  }
+}
+
+spec fn is_removal(antenna: Antenna, change: Change) -> Bool {
+  change.action is :remove
+    and change.phase == antenna.phases[0]
+    and change.from == position(antenna)
+    and change.to == ""
+}
+
+spec fn is_installation(antenna: Antenna, change: Change) -> Bool {
+  change.phase == antenna.phases[0] and change.from == "" and match change.action {
+    :install => change.to == position(antenna)
+    :set_code => change.to == code(antenna)
+    :set_phases => change.to == phases(antenna)
+    else => false
+  }
+}
+
+spec fn is_alteration(before: Antenna, after: Antenna, change: Change) -> Bool {
+  match change.action {
+    :move => (before.east != after.east or before.north != after.north)
+      and change.phase == after.phases[0]
+      and change.from == position(before)
+      and change.to == position(after)
+    :set_code => before.code != after.code
+      and change.phase == after.phases[0]
+      and change.from == code(before)
+      and change.to == code(after)
+    :set_phases => is_first_difference(before, after, change.phase)
+      and change.from == phases(before)
+      and change.to == phases(after)
+    else => false
+  }
+}
+
+spec fn is_first_difference(before: Antenna, after: Antenna, phase: Phase) -> Bool {
+  before.phases.has(phase) != after.phases.has(phase) and every earlier: Phase {
+    if earlier < phase { before.phases.has(earlier) == after.phases.has(earlier) }
+  }
+}
+
+spec fn is_link_change(field: Plan, plan: Plan, antenna: Antenna, change: Change) -> Bool {
+  match change.action {
+    :drop_neighbor => are_linked(field, antenna.name, change.from)
+      and not are_linked(plan, antenna.name, change.from)
+      and change.phase == antenna.phases[0]
+      and change.to == ""
+    :add_neighbor => are_linked(plan, antenna.name, change.to)
+      and not are_linked(field, antenna.name, change.to)
+      and named(plan, change.to) is some(other)
+      and change.phase == max(antenna.phases[0], other.phases[0])
+      and change.from == ""
+    else => false
+  }
+}
+
 // A table in which antennas can be looked up by name, which is how two tables are matched.
 type Indexed { plan: read Plan, rows: Map<Str, Row> }
 
+spec fn Indexed.is_complete(self) -> Bool {
+  every name: Text { @rows.get(name) == @plan.find(name) }
+}
+
 fn index(plan: Plan) -> Indexed {
+  claim identical(result.plan, plan) and result.is_complete()
+
   var rows = Map<Str, Row>()
   for row, antenna in plan.antennas { rows[antenna.name] = row }
   Indexed { plan, rows }
 }
 
 fn Indexed.neighbor_names(self, name: Str) -> Set<Str> {
+  proved require @is_complete()
+  claim every other: Text { result.has(other) == are_linked(@plan, name, other) }
+
   row = @rows.get(name) else return Set()
   Set.of(@plan.neighbors[row].value.sorted().map(other => @plan.antennas[other].name[..]))
 }
@@ -34,15 +118,37 @@ fn Indexed.neighbor_names(self, name: Str) -> Set<Str> {
 // Returns the changes by phase. Within one, removals come first, and then each antenna's jobs
 // together, in the table's order.
 pub fn between(field: Plan, plan: Plan) -> List<Change> {
+  claim every change: Change { result.has(change) == is_needed(field, plan, change) }
+  claim result.all_distinct(change => change)
+  claim every at in 1..result.size { result[at - 1].phase <= result[at].phase }
+
   (before, after) = (index(field), index(plan))
   var changes = List<Change>()
-  for antenna in field.antennas {
+  for at, antenna in field.antennas {
+    invariant every change: Change {
+      changes.has(change)
+        == (is_needed(field, plan, change)
+          and plan.find(change.antenna) is none
+          and field.find(change.antenna) is some(row)
+          and row < at)
+    }
+
+    invariant changes.all_distinct(change => change)
+
     if not after.rows.has(antenna.name) {
       changes.push(Change { ..job(antenna.value, :remove), from: position(antenna.value) })
     }
   }
 
-  for antenna in plan.antennas {
+  for at, antenna in plan.antennas {
+    invariant every change: Change {
+      changes.has(change)
+        == (is_needed(field, plan, change)
+          and if plan.find(change.antenna) is some(row) { row < at })
+    }
+
+    invariant changes.all_distinct(change => change)
+
     changes += if before.rows.get(antenna.name) is some(row) {
       alterations(field.antennas[row].value, antenna.value)
     } else {
@@ -61,6 +167,12 @@ fn job(antenna: Antenna, action: Action) -> Change {
 }
 
 fn installation(antenna: Antenna) -> List<Change> {
+  claim every change: Change {
+    result.has(change) == (change.antenna == antenna.name and is_installation(antenna, change))
+  }
+
+  claim result.all_distinct(change => change)
+
   [
     Change { ..job(antenna, :install), to: position(antenna) },
     Change { ..job(antenna, :set_code), to: code(antenna) },
@@ -69,6 +181,12 @@ fn installation(antenna: Antenna) -> List<Change> {
 }
 
 fn alterations(before: Antenna, after: Antenna) -> List<Change> {
+  claim every change: Change {
+    result.has(change) == (change.antenna == after.name and is_alteration(before, after, change))
+  }
+
+  claim result.all_distinct(change => change)
+
   var changes = List<Change>()
   if (before.east, before.north) != (after.east, after.north) {
     changes.push(Change { ..job(after, :move), from: position(before), to: position(after) })
@@ -96,15 +214,43 @@ fn alterations(before: Antenna, after: Antenna) -> List<Change> {
 
 // A link is set up at both of its ends, so each end gets a job.
 fn link_changes(before: Indexed, after: Indexed, antenna: Antenna) -> List<Change> {
+  proved require before.is_complete() and after.is_complete()
+  claim every change: Change {
+    result.has(change)
+      == (change.antenna == antenna.name
+        and is_link_change(before.plan, after.plan, antenna, change))
+  }
+
+  claim result.all_distinct(change => change)
+
   (had, wanted) = (before.neighbor_names(antenna.name), after.neighbor_names(antenna.name))
   var changes = List<Change>()
   for name in had {
+    invariant every change: Change {
+      changes.has(change)
+        == (change.antenna == antenna.name
+          and change.action is :drop_neighbor
+          and not _rest.has(change.from)
+          and is_link_change(before.plan, after.plan, antenna, change))
+    }
+
+    invariant changes.all_distinct(change => change)
+
     if not wanted.has(name) {
       changes.push(Change { ..job(antenna, :drop_neighbor), from: name })
     }
   }
 
   for name in wanted {
+    invariant every change: Change {
+      changes.has(change)
+        == (change.antenna == antenna.name
+          and (change.action is :drop_neighbor or not _rest.has(change.to))
+          and is_link_change(before.plan, after.plan, antenna, change))
+    }
+
+    invariant changes.all_distinct(change => change)
+
     if had.has(name) { continue }
 
     // The later of the two may not be installed until its own first phase.

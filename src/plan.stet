@@ -57,7 +57,12 @@ pub fn Plan.are_neighbors(self, row: Row, other: Row) -> Bool {
   row < @neighbors.size and @neighbors[row].value.has(other)
 }
 
-pub fn Plan.find(self, name: Str) -> Row? { @antennas.find_where(antenna => antenna.name == name) }
+pub fn Plan.find(self, name: Str) -> Row? {
+  claim if result is some(row) { row < @antennas.size }
+  claim every row, antenna in @antennas { (result == row) == (antenna.name == name) }
+
+  @antennas.find_where(antenna => antenna.name == name)
+}
 
 // Adds a last row, which has no neighbors.
 pub fn Plan.add(edit self, take antenna: Antenna) {
