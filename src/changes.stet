@@ -1,6 +1,8 @@
 // The change list: what the crews have to do to turn the field's table into the plan.
+part crews
+
 import csv
-import ./plan { Antenna, Phase, Plan, Row }
+import ./plan { Antenna, Phase, Plan, Row, max_phase }
 import ./sheet
 
 pub table Action | title: Str {
@@ -92,6 +94,14 @@ spec fn is_link_change(field: Plan, plan: Plan, antenna: Antenna, change: Change
   }
 }
 
+spec fn installs_come_first(changes: [Change]) -> Bool {
+  every at, change in changes {
+    if change.action is :install {
+      every earlier in 0..at { changes[earlier].antenna != change.antenna }
+    }
+  }
+}
+
 // A table in which antennas can be looked up by name, which is how two tables are matched.
 type Indexed { plan: read Plan, rows: Map<Str, Row> }
 
@@ -122,6 +132,9 @@ pub fn between(field: Plan, plan: Plan) -> List<Change> {
   claim result.all_distinct(change => change)
   claim every at in 1..result.size { result[at - 1].phase <= result[at].phase }
 
+  // No job at a new antenna comes before its installation.
+  claim installs_come_first(result)
+
   (before, after) = (index(field), index(plan))
   var changes = List<Change>()
   for at, antenna in field.antennas {
@@ -149,6 +162,8 @@ pub fn between(field: Plan, plan: Plan) -> List<Change> {
 
     invariant changes.all_distinct(change => change)
 
+    invariant installs_come_first(changes)
+
     changes += if before.rows.get(antenna.name) is some(row) {
       alterations(field.antennas[row].value, antenna.value)
     } else {
@@ -156,6 +171,14 @@ pub fn between(field: Plan, plan: Plan) -> List<Change> {
     }
 
     changes += link_changes(before, after, antenna.value)
+  }
+
+  prove every install in changes {
+    every change in changes {
+      if install.action is :install and install.antenna == change.antenna {
+        install.phase <= change.phase
+      }
+    }
   }
 
   changes.sorted_by(change => change.phase)
@@ -172,6 +195,8 @@ fn installation(antenna: Antenna) -> List<Change> {
   }
 
   claim result.all_distinct(change => change)
+
+  claim installs_come_first(result)
 
   [
     Change { ..job(antenna, :install), to: position(antenna) },
