@@ -7,7 +7,7 @@ import ./folder { Project }
 import ./numbers
 import ./plan { Antenna, Code, Phase, Plan, Pool, Row }
 
-// A plan, and how many clashes each of its phases has. No two versions have one number.
+// A plan, and how many clashes each of its phases has.
 pub data Version { number: Int, plan: Plan, counts: List<(Phase, Int)> }
 
 // A version to go back to, and the row whose edit lies between it and the next.
@@ -30,6 +30,8 @@ pub type App {
   last_number: Int = 0,
   // The version that's on the disk, or none if a failed save has left that in doubt.
   saved_number: Int? = 0,
+  // The plan that was last opened or saved, or none if a save has failed since.
+  saved_plan: ProofOnly<Plan?>,
   // The selected cell. The row is 0 in an empty table.
   pub row: Row = 0,
   pub readonly column: Column = :code,
@@ -42,6 +44,28 @@ pub type App {
   pub dialog: Dialog? = none,
   pub notice: Notice? = none,
 }
+  // Whichever version undo and redo lead to, it only counts as saved if it's the plan on the disk.
+  claim is_accounted_for(@current.value, @last_number, @saved_number, @saved_plan)
+  claim every step in @past {
+    is_accounted_for(step.version.value, @last_number, @saved_number, @saved_plan)
+  }
+  claim every step in @future {
+    is_accounted_for(step.version.value, @last_number, @saved_number, @saved_plan)
+  }
+  claim if @saved_number is some(number) { number <= @last_number }
+  // No two versions have one number.
+  claim (@past + @future).all_distinct(step => step.version.number)
+  claim every step in @past + @future { step.version.number != @current.number }
+  claim every method except [saved, not_saved] { identical(@saved_plan, old @saved_plan) }
+
+spec fn is_accounted_for(
+  version: Version,
+  last_number: Int,
+  saved_number: Int?,
+  saved_plan: Plan?,
+) -> Bool {
+  version.number <= last_number and if saved_number == version.number { saved_plan == version.plan }
+}
 
 pub fn App.new(take project: Project) -> App {
   notice = opening_notice(project)
@@ -49,6 +73,7 @@ pub fn App.new(take project: Project) -> App {
   App {
     field: Frozen.of(field),
     pool: Frozen.of(pool),
+    saved_plan: proof_only(plan),
     current: Frozen.of(Version { number: 0, counts: clashes.count_by_phase(plan), plan }),
     notice,
   }
@@ -243,6 +268,10 @@ pub fn App.redo(edit self) {
 
 // Returns the step that leads back.
 fn App.go_to(edit self, take step: Step) -> Step {
+  proved require is_accounted_for(step.version.value, @last_number, @saved_number, @saved_plan)
+  proved require step.version.number != @current.number
+  proved require every other in @past + @future { other.version.number != step.version.number }
+
   back = Step { version: replace(edit @current, step.version), row: step.row }
   @select_near(back.row)
   back
@@ -271,10 +300,17 @@ pub fn App.loose_ends(self) -> Text? {
   if sentences.is_empty() { none } else { sentences.join(" ") }
 }
 
-pub fn App.is_saved(self) -> Bool { @saved_number == @current.number }
+pub fn App.is_saved(self) -> Bool {
+  claim if result { @saved_plan == @current.plan }
+
+  @saved_number == @current.number
+}
 
 pub fn App.saved(edit self, jobs: Size) {
+  claim @is_saved() and @current.plan == old @current.plan
+
   @saved_number = @current.number
+  @saved_plan = proof_only(@current.plan)
   message = "Saved, with {jobs.with_noun("job", "jobs")} in changes.csv."
   @notice = if @loose_ends() is some(warning) {
     :warning("{message} {warning}")
@@ -284,6 +320,9 @@ pub fn App.saved(edit self, jobs: Size) {
 }
 
 pub fn App.not_saved(edit self, reason: Str) {
+  claim @saved_plan is none
+
   @saved_number = none
+  @saved_plan = proof_only(none)
   @warn("Not saved: {reason}")
 }

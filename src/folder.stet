@@ -76,6 +76,16 @@ fn read_if_there(folder: Path, name: Str) -> Text? {
 // Writes plan.csv and then changes.csv, and returns the number of changes. Fails with `changed`,
 // and writes nothing, if plan.csv no longer holds what `on_disk` does.
 pub fn save(folder: Path, edit on_disk: Frozen<Snapshot>, field: Plan, plan: Plan) -> Size {
+  claim never uses files except [files.read, Snapshot.replace_if_unchanged, io.save]
+
+  // The list is only written by a planner whose plan has gone in, and a success means that both
+  // have.
+  claim before io.save(_, _, _) { Snapshot.replace_if_unchanged returned _ }
+  claim if succeeds { io.save returned _ }
+  claim before Snapshot.replace_if_unchanged(seen, _, _, _) {
+    seen.bytes == (old on_disk).value.bytes
+  }
+
   bytes = sheet.write(plan).into_bytes()
   path: Path = "{folder}/plan.csv"
   on_disk.value.replace_if_unchanged(path, bytes) catch e {
@@ -96,6 +106,9 @@ pub fn save(folder: Path, edit on_disk: Frozen<Snapshot>, field: Plan, plan: Pla
 
 // Keeps a plan that isn't going into plan.csv in a new file, and returns that file's name.
 pub fn set_aside(folder: Path, plan: Plan) -> Text {
+  claim never uses files except [io.save_new]
+  claim if succeeds { io.save_new returned _ }
+
   text = sheet.write(plan)
   var number = 0
   loop {

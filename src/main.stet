@@ -26,7 +26,16 @@ const time_to_stop = 5s
 // `on_disk` is what plan.csv held when this program last read or wrote it.
 type State { app: App, on_disk: Frozen<Snapshot> }
 
+// Nothing else writes, so field.csv and pool.txt are only read.
+claim never uses files except [files.read, folder.save, folder.set_aside]
+claim never uses App.saved except [save]
+
 fn save(path: Path, edit on_disk: Frozen<Snapshot>, edit app: App) {
+  // The plan counts as saved just if it was this plan that was written, and nothing failed.
+  claim before folder.save(_, _, _, plan) { plan == (old app).current.plan }
+  claim app.is_saved() == folder.save returned _
+  claim after folder.save(_, _, _, _) failed _ { App.not_saved called }
+
   jobs = folder.save(path, edit on_disk, app.field.value, app.current.plan) catch e {
     if e.reason is not :changed { return app.not_saved(e.unquoted()) }
     name = folder.set_aside(path, app.current.plan) catch failure {
@@ -42,6 +51,9 @@ fn save(path: Path, edit on_disk: Frozen<Snapshot>, edit app: App) {
 // For when the program has to stop without asking. The planner didn't choose to save, so plan.csv
 // stays as it is.
 fn rescue(path: Path, app: App) {
+  claim app.is_saved() or folder.set_aside returned _ or Console.print called
+  claim before folder.set_aside(_, plan) { plan == app.current.plan }
+
   if app.is_saved() { return }
   name = folder.set_aside(path, app.current.plan) catch e {
     Console.print(sheet.write(app.current.plan))
