@@ -78,13 +78,18 @@ fn read_if_there(folder: Path, name: Str) -> Text? {
 pub fn save(folder: Path, edit on_disk: Frozen<Snapshot>, field: Plan, plan: Plan) -> Size {
   claim never uses files except [files.read, Snapshot.replace_if_unchanged, io.save]
 
-  // The list is only written by a planner whose plan has gone in, and a success means that both
-  // have.
-  claim before io.save(_, _, _) { Snapshot.replace_if_unchanged returned _ }
-  claim if succeeds { io.save returned _ }
-  claim before Snapshot.replace_if_unchanged(seen, _, _, _) {
-    seen.bytes == (old on_disk).value.bytes
+  // plan.csv is only replaced if it still holds what this program last read or wrote.
+  claim before Snapshot.replace_if_unchanged(seen, _, written, _) {
+    seen.bytes == (old on_disk).value.bytes and written == sheet.write(plan).bytes
   }
+
+  // The list is only written once its plan has been, and a save only succeeds with both.
+  claim before io.save(_, written, _) {
+    Snapshot.replace_if_unchanged returned _
+      and written == changes.to_csv(changes.between(field, plan)).bytes
+  }
+
+  claim if succeeds { io.save returned _ }
 
   bytes = sheet.write(plan).into_bytes()
   path: Path = "{folder}/plan.csv"
@@ -107,7 +112,9 @@ pub fn save(folder: Path, edit on_disk: Frozen<Snapshot>, field: Plan, plan: Pla
 // Keeps a plan that isn't going into plan.csv in a new file, and returns that file's name.
 pub fn set_aside(folder: Path, plan: Plan) -> Text {
   claim never uses files except [io.save_new]
-  claim if succeeds { io.save_new returned _ }
+  claim if succeeds {
+    any io.save_new(_, written, _) returned _ { written == sheet.write(plan).bytes }
+  }
 
   text = sheet.write(plan)
   var number = 0

@@ -26,7 +26,7 @@ const time_to_stop = 5s
 // `on_disk` is what plan.csv held when this program last read or wrote it.
 type State { app: App, on_disk: Frozen<Snapshot> }
 
-// Nothing else writes, so field.csv and pool.txt are only read.
+// Nothing else writes a file, or counts the plan as saved.
 claim never uses files except [files.read, folder.save, folder.set_aside]
 claim never uses App.saved except [save]
 

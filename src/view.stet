@@ -92,6 +92,8 @@ fn notice_line(app: App) {
 }
 
 fn commands(edit app: App, save: fn(edit App)) {
+  claim before ui.quit() { last App.is_saved returned true }
+
   if not ui.has_focus("table") and ui.is_pressed(:escape, help: "back") { ui.focus("table") }
   if ui.is_pressed(:char('n'), help: "next clash") { app.next_clash() }
   if ui.is_pressed(:char(']')) { app.next_phase() }
