@@ -1,5 +1,8 @@
 import ./clashes
 import ./folder { Project }
+import ./numbers
+import ./plan { Code, Pool }
+import ./samples { DrawnPlan, Rollout, build, phases_of }
 import ./sheet
 
 const down = "\x1b[B"
@@ -20,10 +23,10 @@ const town = """
 
 type Desk { app: App, session: ui.Session }
 
-fn Desk.new(rows: Str = town, size: (Int, Int) = (80, 24)) -> Desk {
+fn Desk.new(rows: Str = town, size: (Int, Int) = (80, 24), take pool: Pool = [1, 2, 3, 4]) -> Desk {
   plan = sheet.read(rows, :refuse) catch e { panic("{e.message}") }
   var desk = Desk {
-    app: App.new(Project { field: plan, plan, pool: [1, 2, 3, 4] }),
+    app: App.new(Project { field: plan, plan, pool }),
     session: ui.Session.new(size, theme),
   }
 
@@ -178,6 +181,22 @@ test "Enter takes the code at each place in the list" {
   expect desk.app.current.plan.antennas[4].code == [3, 4, 2, 1][place]
 }
 
+test "the last free code of a large pool can be seen and taken" {
+  pool = List.filled_by(2000, at => Code(63_536 + at))
+  var desk = Desk.new("{header}A,0,0,,1,B\nB,0,0,65535,1,\nC,0,900,65000,1,\n", pool: pool)
+  screen = desk.press("f\x1b[F")
+  expect screen.contains("Free codes: 1999 of 2000")
+  expect free_codes(screen).last()?.starts_with("65000 900 m C") == true
+  expect desk.press("\r").contains("A 0 0 65000 1 B")
+}
+
+test "a code outside the pool is kept, and isn't offered" {
+  var desk = Desk.new("{header}A,0,0,9,1,\n")
+  screen = desk.press("{right}2\r")
+  expect screen.contains("A 0 0 9 2 -")
+  expect free_codes(screen) == ["1 unused", "2 unused", "3 unused", "4 unused"]
+}
+
 test "edits are undone and redone, at their rows" {
   var desk = Desk.new()
   _ = desk.press("4\r{down}3\r{down}\r\r")
@@ -186,6 +205,19 @@ test "edits are undone and redone, at their rows" {
   expect desk.press("u").contains("nothing to undo")
   expect desk.press("r").contains("Mill 0 0 4")
   expect desk.press("2\rr").contains("nothing to redo")
+}
+
+test "undo and redo go through the same plans, time after time" {
+  var desk = Desk.new(), plans = List<Plan>()
+  for keys in ["", "4\r", "{down}x", "aQuay\r", "f\r"] {
+    _ = desk.press(keys)
+    plans.push(desk.app.current.plan)
+  }
+
+  for (key, at) in [("u", 3), ("uuu", 0), ("rr", 2), ("u", 1), ("rrr", 4), ("uuuu", 0)] {
+    _ = desk.press(key)
+    expect desk.app.current.plan == plans[at] and desk.app.is_saved() == (at == 0)
+  }
 }
 
 test "a new antenna starts at the selected one's site, with no code or neighbors" {
@@ -238,6 +270,52 @@ test "the table can be narrowed to one phase at a time" {
   expect desk.press("[").contains("Antennas in phase 3")
 }
 
+// The first column of a row, in a table whose antennas are called A, B, C and so on.
+fn status(screen: Str, row: Size) -> Text {
+  line = screen.lines()[3 + row].trim_prefix("│")
+  line.cut(u8('A' + row)).0.trim()
+}
+
+test "the table marks each antenna's clashes, in all phases and then in each" (
+  drawn: DrawnPlan,
+  rollout: Rollout,
+) {
+  plan = build(drawn, rollout)
+  var desk = Desk.new(sheet.write(plan), size: (120, 24))
+  troubled = List.filled_by(plan.size(), row => {
+    clashes.by_phase(plan, row)
+      .filter(entry => not entry.clashes.is_empty())
+      .map(entry => entry.phase)
+  })
+
+  whole = desk.press("")
+  for row in 0..plan.size() { expect status(whole, row) == numbers.format(troubled[row]) }
+
+  for phase in phases_of(rollout) {
+    if not plan.antennas.any(antenna => antenna.phases.has(phase)) { continue }
+    screen = desk.press("]")
+    expect screen.contains("Antennas in phase {phase} ")
+    for row, antenna in plan.antennas {
+      expected = if not antenna.phases.has(phase) {
+        "(off)"
+      } else if troubled[row].has(phase) {
+        "{phase}"
+      } else {
+        ""
+      }
+
+      expect status(screen, row) == expected
+    }
+  }
+}
+
+test "an antenna's last phase is in view like its first" {
+  var desk = Desk.new("{header}A,0,0,1,1-5 99,B\nB,0,0,1,1 3 5 99,\n")
+  expect status(desk.press(""), 0) == "1 3 5 99"
+  expect status(desk.press("["), 0) == "99" and status(desk.press("["), 0) == "5"
+  expect status(desk.press("["), 0) == "" and status(desk.press(""), 1) == "(off)"
+}
+
 test "a late phase can be seen, however many there are" {
   var desk = Desk.new("{header}A,0,0,1,1-99,B\nB,0,0,1,99,\n")
   expect desk.press("[").contains("98: none 99: 1")
@@ -260,6 +338,30 @@ test "c lists the changes by phase, and warns of what's left to do" {
   expect screen.contains("Change list: 4 jobs") and screen.contains("Before phase 2")
   expect screen.contains("Dock: set code 1 → 4") and screen.contains("Quay: install E 600 N 0")
   expect screen.contains("1 antenna has no code.") and not screen.contains("Clashes remain")
+}
+
+test "c shows every job, under the phase before which it's due" {
+  var desk = Desk.new()
+  screen = desk.press("{down}x/Park\r4\r{right}3-5\rc")
+  lines = [
+    "Before phase 1",
+    "Mill: drop neighbor Dock",
+    "Hill: drop neighbor Dock",
+    "Before phase 2",
+    "Dock: remove E 600 N 0",
+    "Before phase 3",
+    "Park: set code 1 → 4",
+    "Before phase 4",
+    "Park: set phases 3 → 3 4 5",
+  ]
+  parts = screen.lines().flat_map(line => line.split_text("│").list()).map(part => part.trim())
+  expect parts.filter(part => lines.any(line => line == part)) == lines
+}
+
+test "a plan that clashes is saved with a warning" {
+  var desk = Desk.new()
+  expect desk.press("2\rs").contains("changes.csv. Clashes remain in phases 2-3.")
+  expect desk.app.is_saved()
 }
 
 test "? lists the keys, which don't reach the table meanwhile" {
