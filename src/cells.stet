@@ -30,6 +30,24 @@ pub fn text(plan: Plan, row: Row, column: Column) -> Text {
 
 // Puts the text in a cell. If it's refused, the plan stays as it was.
 pub fn set(edit plan: Plan, row: Row, column: Column, typed: Str) {
+  require row < plan.size()
+  claim if fails { plan == old plan }
+
+  // An edit changes no other cell, apart from the other ends of the links that it makes or breaks.
+  claim plan.size() == (old plan).size() and every at, antenna in plan.antennas {
+    if at == row {
+      differ_only_in(column, antenna.value, (old plan).antennas[at].value)
+    } else {
+      antenna == (old plan).antennas[at]
+    }
+  }
+
+  claim every a: Row, b: Row {
+    if column is not :neighbors or (a != row and b != row) {
+      plan.are_neighbors(a, b) == (old plan).are_neighbors(a, b)
+    }
+  }
+
   antenna = copy plan.antennas[row].value
   match column {
     :name => plan.set(row, Antenna { ..antenna, name: unused_name(plan, typed, renamed: row) })
@@ -39,6 +57,14 @@ pub fn set(edit plan: Plan, row: Row, column: Column, typed: Str) {
     :phases => plan.set(row, Antenna { ..antenna, phases: parse_phases(typed) })
     :neighbors => plan.set_neighbors(row, parse_neighbors(typed, row, name => plan.find(name)))
   }
+}
+
+spec fn differ_only_in(column: Column, one: Antenna, other: Antenna) -> Bool {
+  (column is :name or one.name == other.name)
+    and (column is :east or one.east == other.east)
+    and (column is :north or one.north == other.north)
+    and (column is :code or one.code == other.code)
+    and (column is :phases or one.phases == other.phases)
 }
 
 // Reads a name that no antenna has, apart from the one that's being renamed.

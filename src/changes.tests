@@ -52,6 +52,22 @@ test "late jobs are in the order of their phases' numbers" {
     """
 }
 
+test "the crews' file keeps signs, the ends of ranges and odd names" {
+  field = table_of("Mühle,-100000000,-1,0,1,\n")
+  plan = table_of("Mühle,100000000,1,65535,1,\nmühle,-1,-2,0,99,\n")
+
+  // The writer quotes a row in which a spreadsheet might take a minus sign for a formula.
+  expect to_csv(between(field, plan)) == """
+    \u{feff}before_phase,antenna,action,from,to
+    "1","Mühle","move","E -100000000 N -1","E 100000000 N 1"
+    1,Mühle,set code,0,65535
+    "99","mühle","install","","E -1 N -2"
+    99,mühle,set code,,0
+    99,mühle,set phases,,99
+
+    """
+}
+
 // An antenna as a crew finds it.
 data Mast { position: Text, code: Text = "", phases: Text = "", neighbors: Set<Text> = Set() }
 

@@ -24,6 +24,21 @@ test "the plan is the field's table until there's a saved one" {
   expect project.plan.antennas[0].code == 2 and project.field.antennas[0].code == 1
 }
 
+test "only field.csv may have other columns" {
+  wider = "name,east,north,code,phases,neighbors,mast\nA,0,0,1,1,,tall\n"
+  put("field.csv", wider)
+  expect open("town").0.plan.size() == 1
+  put("plan.csv", wider)
+  expect open("town") fails Unusable {
+    message: "plan.csv, line 1: The column \"mast\" would be lost on saving.",
+  }
+}
+
+test "the pool may begin with a byte-order mark" {
+  put("pool.txt", "\u{feff}65535 0\r\n")
+  expect open("town").0.pool == [0, 65_535]
+}
+
 test "a mistake names its file" {
   expect open("town") fails Unusable { message: "town isn't a folder" }
   put("pool.txt", each("", "3-1", "65536"))

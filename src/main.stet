@@ -78,6 +78,10 @@ fn run_on_screen(path: Path, edit state: State) -> ui.Ending {
 }
 
 fn main() -> u8 {
+  // Only the planner's own choice to quit ends the program without a rescue.
+  claim after run_on_screen(_, _) returned :interrupted { rescue called }
+  claim after run_on_screen(_, _) failed _ { rescue called }
+
   options = cli.read<Options>("codeplan") catch e { return cli.report(e) }
   path = options.folder.path()
   (project, snapshot) = folder.open(path) catch e {

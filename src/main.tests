@@ -150,6 +150,15 @@ test "Ctrl-C and signals set unsaved work aside, and the next sitting says so" w
   })
 }
 
+test "Ctrl-C sets nothing aside if the work is saved" with scenarios {
+  in_town(() => {
+    program = start()
+    press(program, "7\rs", "Saved")
+    program.type_text("\x03")
+    expect program.wait_for_exit(5s) == 130 and read_file("town/unsaved-1.csv") is none
+  })
+}
+
 test "work that can't be set aside is printed" with scenarios {
   in_town(() => {
     program = start()

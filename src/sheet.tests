@@ -9,6 +9,13 @@ test "a link that's listed at one end is saved at both" {
   expect write(plan) == "{header}A,0,\"-5\",\"7\",\"1 2 3\",\"B C\"\nB,10,20,,2,A\nC,1,2,0,1,A\n"
 }
 
+test "every neighbor of a long list is read and saved" {
+  names = List.filled_by(500, at => "N{at}")
+  hub = "{header}Hub,0,0,1,1,{names.join(" ")}\n"
+  plan = read("{hub}{names.map(name => "{name},0,0,2,1,\n").join("")}", :refuse)
+  expect write(plan) == "{hub}{names.map(name => "{name},0,0,2,1,Hub\n").join("")}"
+}
+
 test "a spreadsheet's export is read" {
   text = "\u{feff}Code; Name;Mast;East;North;Phases;Neighbors\r\n4;A;tall;1;2;1,3;B\r\n;;;;;;\r\n5;B;;3;4;1;\r\n"
   expect write(read(text, :ignore)) == "{header}A,1,2,4,1 3,B\nB,3,4,5,1,A\n"
