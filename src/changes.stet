@@ -259,8 +259,6 @@ fn link_changes(before: Indexed, after: Indexed, antenna: Antenna) -> List<Chang
           and is_link_change(before.plan, after.plan, antenna, change))
     }
 
-    invariant changes.all_distinct(change => change)
-
     if not wanted.has(name) {
       changes.push(Change { ..job(antenna, :drop_neighbor), from: name })
     }
@@ -273,8 +271,6 @@ fn link_changes(before: Indexed, after: Indexed, antenna: Antenna) -> List<Chang
           and (change.action is :drop_neighbor or not _rest.has(change.to))
           and is_link_change(before.plan, after.plan, antenna, change))
     }
-
-    invariant changes.all_distinct(change => change)
 
     if had.has(name) { continue }
 

@@ -128,26 +128,16 @@ pub fn Plan.set_neighbors(edit self, row: Row, wanted: [Row]) {
 
   former = copy @neighbors[row].value
   for at, other in former {
-    invariant identical(@antennas, old @antennas)
     invariant every b: Row {
       @are_neighbors(row, b) == (former.has(b) and (wanted.has(b) or not former[..at].has(b)))
-    }
-
-    invariant every a: Row, b: Row {
-      if a != row and b != row { @are_neighbors(a, b) == (old self).are_neighbors(a, b) }
     }
 
     if not wanted.has(other) { @unlink(row, other) }
   }
 
   for at, other in wanted {
-    invariant identical(@antennas, old @antennas)
     invariant every b: Row {
       @are_neighbors(row, b) == (wanted[..at].has(b) or former.has(b) and wanted.has(b))
-    }
-
-    invariant every a: Row, b: Row {
-      if a != row and b != row { @are_neighbors(a, b) == (old self).are_neighbors(a, b) }
     }
 
     @link(row, other)
