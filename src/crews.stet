@@ -83,7 +83,9 @@ pub proof fn just_the_plan_is_on_the_air(field: Plan, plan: Plan, name: Text, ph
   match (named(field, name), named(plan, name)) {
     (none, none) => {}
     (some(had), none) => prove jobs.has(Change { ..job(had, :remove), from: position(had) })
-    (none, some(wanted)) => prove jobs.has(Change { ..job(wanted, :set_phases), to: phases(wanted) })
+    (none, some(wanted)) => {
+      prove jobs.has(Change { ..job(wanted, :set_phases), to: phases(wanted) })
+    }
     (some(had), some(wanted)) => {
       prove if first_difference(had, wanted, phase) is some(first) {
         jobs.has(Change {
