@@ -190,3 +190,23 @@ test "of two planners who save at once, one wins and the other's work is set asi
     )
   })
 }
+
+const no_jobs = "before_phase,antenna,action,from,to\n"
+
+test "a save starts the list from a field.csv that was replaced meanwhile" with scenarios {
+  in_town(() => {
+    program = start()
+    press(program, "7\rs", "Saved, with 1 job")
+    write_file("town/field.csv", field_with(7))  // The crews have done that job.
+    press(program, "us", "Saved, with 1 job")
+    expect becomes_true(5s, () => read_file("town/changes.csv") == "{no_jobs}1,Mill,set code,7,1\n")
+  })
+}
+
+test "c starts the list from a field.csv that was replaced meanwhile" with scenarios {
+  in_town(() => {
+    program = start()
+    write_file("town/field.csv", field_with(7))
+    press(program, "c", "Mill: set code 7 → 1")
+  })
+}
