@@ -28,7 +28,7 @@ pub fn open(folder: Path) -> (Project, Snapshot) {
     fail Unusable { message: "{folder.display()} isn't a folder" }
   }
 
-  field = read_table("field.csv", read_if_there(folder, "field.csv"), :ignore) else Plan.new()
+  field = read_field(folder)
   saved = read_if_there(folder, "plan.csv")
   plan = read_table("plan.csv", saved, :refuse) else field
   project = Project {
@@ -41,6 +41,10 @@ pub fn open(folder: Path) -> (Project, Snapshot) {
   }
 
   (project, Snapshot { bytes: saved.map(text => copy text.bytes) })
+}
+
+pub fn read_field(folder: Path) -> Plan {
+  read_table("field.csv", read_if_there(folder, "field.csv"), :ignore) else Plan.new()
 }
 
 fn read_table(name: Str, text: Text?, other_columns: sheet.OtherColumns) -> Plan? {
@@ -87,6 +91,11 @@ pub fn save(folder: Path, edit on_disk: Frozen<Snapshot>, field: Plan, plan: Pla
   claim before io.save(_, written, _) {
     Snapshot.replace_if_unchanged returned _
       and written == changes.to_csv(changes.between(field, plan)).bytes
+  }
+
+  // The list starts from the table that the crews have now, and not from one that was read earlier.
+  claim before io.save(_, written, _) {
+    any read_field(_) returned now { written == changes.to_csv(changes.between(now, plan)).bytes }
   }
 
   claim if succeeds { io.save returned _ }
