@@ -3,7 +3,7 @@ import unicode
 import ./cells { Column, Refusal }
 import ./changes { Change }
 import ./clashes { Clash, involves, is_clash }
-import ./folder { Project }
+import ./folder { Project, Saved }
 import ./numbers
 import ./plan { Antenna, Code, Phase, Plan, Pool, Row }
 
@@ -22,6 +22,7 @@ pub type Notice = info(Text) | warning(Text)
 
 // This is copied at every key, so all that's large is Frozen.
 pub type App {
+  // What field.csv held when it was last read.
   pub readonly field: Frozen<Plan>,
   pub readonly pool: Frozen<Pool>,
   pub readonly current: Frozen<Version>,
@@ -279,6 +280,13 @@ fn App.go_to(edit self, take step: Step) -> Step {
 
 pub fn App.warn(edit self, message: Str) { @notice = :warning(message) }
 
+// Returns whether the crews' table has changed.
+pub fn App.set_field(edit self, take field: Plan) -> Bool {
+  if field == @field.value { return false }
+  @field = Frozen.of(field)
+  true
+}
+
 pub fn App.show_changes(edit self) {
   @dialog = :change_list(Frozen.of(changes.between(@field.value, @current.plan)))
 }
@@ -306,16 +314,19 @@ pub fn App.is_saved(self) -> Bool {
   @saved_number == @current.number
 }
 
-pub fn App.saved(edit self, jobs: Size) {
+pub fn App.saved(edit self, take saved: Saved) {
   claim @is_saved() and @current.plan == old @current.plan
 
   @saved_number = @current.number
   @saved_plan = proof_only(@current.plan)
-  message = "Saved, with {jobs.with_noun("job", "jobs")} in changes.csv."
-  @notice = if @loose_ends() is some(warning) {
-    :warning("{message} {warning}")
-  } else {
+  message = "Saved, with {saved.jobs.with_noun("job", "jobs")} in changes.csv."
+  var warnings = List<Text>()
+  if @set_field(saved.field) { warnings.push("field.csv has changed.") }
+  if @loose_ends() is some(warning) { warnings.push(warning) }
+  @notice = if warnings.is_empty() {
     :info(message)
+  } else {
+    :warning("{message} {warnings.join(" ")}")
   }
 }
 

@@ -77,9 +77,12 @@ fn read_if_there(folder: Path, name: Str) -> Text? {
   io.read_text("{folder}/{name}") catch io.Error { reason: :missing, .. } { return none }
 }
 
-// Writes plan.csv and then changes.csv, and returns the number of changes. Fails with `changed`,
-// and writes nothing, if plan.csv no longer holds what `on_disk` does.
-pub fn save(folder: Path, edit on_disk: Frozen<Snapshot>, field: Plan, plan: Plan) -> Size {
+// The table that the written list starts from, and how many jobs it has.
+pub data Saved { field: Plan, jobs: Size }
+
+// Writes plan.csv and then changes.csv. Fails with `changed`, and writes nothing, if plan.csv no
+// longer holds what `on_disk` does.
+pub fn save(folder: Path, edit on_disk: Frozen<Snapshot>, plan: Plan) -> Saved {
   claim never uses files except [files.read, Snapshot.replace_if_unchanged, io.save]
 
   // plan.csv is only replaced if it still holds what this program last read or wrote.
@@ -88,17 +91,13 @@ pub fn save(folder: Path, edit on_disk: Frozen<Snapshot>, field: Plan, plan: Pla
   }
 
   // The list is only written once its plan has been, and a save only succeeds with both.
-  claim before io.save(_, written, _) {
-    Snapshot.replace_if_unchanged returned _
-      and written == changes.to_csv(changes.between(field, plan)).bytes
-  }
+  claim before io.save(_, _, _) { Snapshot.replace_if_unchanged returned _ }
+  claim if succeeds { io.save returned _ }
 
   // The list starts from the table that the crews have now, and not from one that was read earlier.
   claim before io.save(_, written, _) {
     any read_field(_) returned now { written == changes.to_csv(changes.between(now, plan)).bytes }
   }
-
-  claim if succeeds { io.save returned _ }
 
   bytes = sheet.write(plan).into_bytes()
   path: Path = "{folder}/plan.csv"
@@ -113,9 +112,11 @@ pub fn save(folder: Path, edit on_disk: Frozen<Snapshot>, field: Plan, plan: Pla
 
   on_disk = Frozen.of(Snapshot { bytes })
 
+  // This comes second so that a mistake in field.csv can't keep the planner's work off the disk.
+  field = read_field(folder)
   list = changes.between(field, plan)
   io.save("{folder}/changes.csv", changes.to_csv(list))
-  list.size
+  Saved { field, jobs: list.size }
 }
 
 // Keeps a plan that isn't going into plan.csv in a new file, and returns that file's name.

@@ -56,8 +56,8 @@ test "saving writes the plan and the change list, and leaves the field's table" 
   put("field.csv", "{header}A,0,0,1,1,\n")
   (project, snapshot) = open("town")
   var on_disk = Frozen.of(snapshot)
-  expect save("town", edit on_disk, project.field, project.plan) == 0
-  expect save("town", edit on_disk, project.field, recoded(project)) == 1
+  expect save("town", edit on_disk, project.plan).jobs == 0
+  expect save("town", edit on_disk, recoded(project)).jobs == 1
   expect io.read_text("town/field.csv") == "{header}A,0,0,1,1,\n"
   expect io.read_text("town/plan.csv") == "{header}A,0,0,2,1,\n"
   expect io.read_text("town/changes.csv").ends_with("to\n1,A,set code,1,2\n")
@@ -72,17 +72,17 @@ test "a plan that begins with a byte-order mark can be saved again" {
   put("plan.csv", "\u{feff}{header}Mühle,0,0,1,1,\n")
   (project, snapshot) = open("town")
   var on_disk = Frozen.of(snapshot)
-  expect save("town", edit on_disk, project.field, project.plan) == 3
+  expect save("town", edit on_disk, project.plan).jobs == 3
 }
 
 test "after a power cut the plan is whole, and a list that doesn't match it is noticed" {
   put("field.csv", "{header}A,0,0,1,1,\n")
   (project, snapshot) = open("town")
   var on_disk = Frozen.of(snapshot)
-  _ = save("town", edit on_disk, project.field, project.plan)
+  _ = save("town", edit on_disk, project.plan)
 
   Disk.power_loss_after = each(0..20)
-  is_saved = (save("town", edit on_disk, project.field, recoded(project)) catch _ { 0 }) == 1
+  is_saved = (save("town", edit on_disk, recoded(project)).jobs catch _ { 0 }) == 1
   Disk.restart(each(0..10))
 
   (found, _) = open("town")
@@ -99,11 +99,11 @@ test "a save works the second time, wherever the disk failed the first" {
   var on_disk = Frozen.of(snapshot)
 
   Disk.failing_changes = [each(0..20)]
-  _ = save("town", edit on_disk, project.field, recoded(project)) catch _ { 0 }
+  _ = save("town", edit on_disk, recoded(project)).jobs catch _ { 0 }
   Disk.failing_changes = []
 
   latest = project.plan.with_code(0, each(2, 3))
-  expect save("town", edit on_disk, project.field, latest) == 1
+  expect save("town", edit on_disk, latest).jobs == 1
   (found, _) = open("town")
   expect found.plan == latest and not found.is_list_stale
 }

@@ -10,6 +10,7 @@ import terminal
 import extra/term_ui as ui
 import ./app { App }
 import ./folder
+import ./plan { Plan }
 import ./sheet
 import ./view
 
@@ -32,20 +33,43 @@ claim never uses App.saved except [save]
 
 fn save(path: Path, edit on_disk: Frozen<Snapshot>, edit app: App) {
   // The plan counts as saved just if it was this plan that was written, and nothing failed.
-  claim before folder.save(_, _, _, plan) { plan == (old app).current.plan }
+  claim before folder.save(_, _, plan) { plan == (old app).current.plan }
   claim app.is_saved() == folder.save returned _
-  claim after folder.save(_, _, _, _) failed _ { App.not_saved called }
+  claim after folder.save(_, _, _) failed _ { App.not_saved called }
 
-  jobs = folder.save(path, edit on_disk, app.field.value, app.current.plan) catch e {
-    if e.reason is not :changed { return app.not_saved(e.unquoted()) }
-    name = folder.set_aside(path, app.current.plan) catch failure {
-      return app.not_saved(failure.unquoted())
-    }
-
-    return app.not_saved("someone else changed plan.csv. Yours is in {name}.")
+  saved = folder.save(path, edit on_disk, app.current.plan) catch e {
+    return app.not_saved(match e {
+      folder.Unusable(problem) => problem.message
+      io.Error(problem) if problem.reason is :changed => give_way(path, app.current.plan)
+      io.Error(problem) => problem.unquoted()
+    })
   }
 
-  app.saved(jobs)
+  app.saved(saved)
+}
+
+// Sets the plan aside after someone else's save, and says how that went.
+fn give_way(path: Path, plan: Plan) -> Text {
+  name = folder.set_aside(path, plan) catch e { return e.unquoted() }
+  "someone else changed plan.csv. Yours is in {name}."
+}
+
+// Returns false, with a warning, if field.csv can't be used.
+fn reread_field(path: Path, edit app: App) -> Bool {
+  field = folder.read_field(path) catch e {
+    app.warn(match e {
+      folder.Unusable(problem) => problem.message
+      io.Error(problem) => problem.unquoted()
+    })
+
+    return false
+  }
+
+  if app.set_field(field) {
+    app.warn("field.csv has changed. Press s to write the list from it.")
+  }
+
+  true
 }
 
 // For when the program has to stop without asking. The planner didn't choose to save, so plan.csv
@@ -68,7 +92,11 @@ fn run_on_screen(path: Path, edit state: State) -> ui.Ending {
   (ending, received) = terminal.full_screen(time_to_stop, screen => with ScreenIo = screen.io() {
     options = ui.Options { theme: view.theme, uses_alt: false }
     ui.run(edit state, options, (edit draft, edit provider) => with ui.View = edit provider {
-      view.show(edit draft.app, (edit app) => save(path, edit draft.on_disk, edit app))
+      view.show(
+        edit draft.app,
+        save: (edit app) => save(path, edit draft.on_disk, edit app),
+        reread_field: (edit app) => reread_field(path, edit app),
+      )
     })
   })
 

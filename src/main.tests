@@ -198,8 +198,8 @@ test "a save starts the list from a field.csv that was replaced meanwhile" with 
     program = start()
     press(program, "7\rs", "Saved, with 1 job")
     write_file("town/field.csv", field_with(7))  // The crews have done that job.
-    press(program, "us", "Saved, with 1 job")
-    expect becomes_true(5s, () => read_file("town/changes.csv") == "{no_jobs}1,Mill,set code,7,1\n")
+    press(program, "us", "Saved, with 1 job in changes.csv. field.csv has changed.")
+    expect read_file("town/changes.csv") == "{no_jobs}1,Mill,set code,7,1\n"
   })
 }
 
@@ -208,5 +208,29 @@ test "c starts the list from a field.csv that was replaced meanwhile" with scena
     program = start()
     write_file("town/field.csv", field_with(7))
     press(program, "c", "Mill: set code 7 → 1")
+    expect screen(program).contains("field.csv has changed.")
+  })
+}
+
+test "an antenna that the crews have installed meanwhile keeps its name" with scenarios {
+  in_town(() => {
+    program = start()
+    press(program, "aQuay\rs", "Saved, with 3 jobs")
+    write_file("town/field.csv", "{field}Quay,0,0,,1,\n")
+    press(program, "{"\x1b[D".repeat(3)}\r-2\r", "The crews know Quay by that name")
+  })
+}
+
+test "a mistake that reaches field.csv holds back the list, but not the plan" with scenarios {
+  in_town(() => {
+    program = start()
+    write_file("town/field.csv", "{field}Quay,0,0")
+    press(program, "7\rc", "field.csv, line 4:")
+    expect not screen(program).contains("Change list")
+    press(program, "s", "Not saved: field.csv, line 4:")
+    expect read_file("town/plan.csv") == field_with(7) and read_file("town/changes.csv") is none
+
+    write_file("town/field.csv", field)
+    press(program, "s", "Saved, with 1 job")
   })
 }

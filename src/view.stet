@@ -14,8 +14,9 @@ pub const theme = ui.Theme {
   inactive_selection: Style { bold: true },
 }
 
-// `save` writes the files, and tells the app how that went.
-pub fn show(edit app: App, save: fn(edit App)) {
+// `save` writes the files, and tells the app how that went. `reread_field` gives the app the table
+// that the crews have now, or warns and returns false.
+pub fn show(edit app: App, save: fn(edit App), reread_field: fn(edit App) -> Bool) {
   // A notice lasts until the next key.
   ui.intercept_keys(_ => {
     app.notice = none
@@ -31,7 +32,12 @@ pub fn show(edit app: App, save: fn(edit App)) {
   )
   if app.has_selection() { detail_panels(edit app) }
   notice_line(app)
-  if app.prompt is some(prompt) { prompt_line(edit app, prompt) } else { commands(edit app, save) }
+  if app.prompt is some(prompt) {
+    prompt_line(edit app, prompt, reread_field)
+  } else {
+    commands(edit app, save, reread_field)
+  }
+
   dialogs.show(edit app, save)
 }
 
@@ -91,7 +97,7 @@ fn notice_line(app: App) {
   }
 }
 
-fn commands(edit app: App, save: fn(edit App)) {
+fn commands(edit app: App, save: fn(edit App), reread_field: fn(edit App) -> Bool) {
   claim before ui.quit() { last App.is_saved returned true }
 
   if not ui.has_focus("table") and ui.is_pressed(:escape, help: "back") { ui.focus("table") }
@@ -103,7 +109,7 @@ fn commands(edit app: App, save: fn(edit App)) {
   if app.has_selection() and ui.is_pressed(:char('x')) { app.remove() }
   if ui.is_pressed(:char('u')) { app.undo() }
   if ui.is_pressed(:char('r')) { app.redo() }
-  if ui.is_pressed(:char('c'), help: "changes") { app.show_changes() }
+  if ui.is_pressed(:char('c'), help: "changes") and reread_field(edit app) { app.show_changes() }
   if ui.is_pressed(:char('s'), help: "save") { save(edit app) }
   if ui.is_pressed(:char('?'), help: "keys") { app.dialog = :keys }
   if ui.is_pressed(:char('q'), help: "quit") {
@@ -114,7 +120,7 @@ fn commands(edit app: App, save: fn(edit App)) {
 }
 
 // The input keeps the focus, even after Tab or a click, until it's entered or canceled.
-fn prompt_line(edit app: App, prompt: Prompt) {
+fn prompt_line(edit app: App, prompt: Prompt, reread_field: fn(edit App) -> Bool) {
   title = match prompt {
     :cell => copy app.column.title
     :new_name => "Name of the new antenna"
@@ -123,7 +129,12 @@ fn prompt_line(edit app: App, prompt: Prompt) {
 
   ui.row(() => {
     ui.label("{title}: ", style: Style { bold: true }, width: :fit)
-    if ui.text_input("typed", edit app.typed) { app.enter() }
+    if ui.text_input("typed", edit app.typed) {
+      // Only an antenna that the crews don't have yet can be renamed.
+      is_renaming = prompt is :cell and app.column is :name
+      if not is_renaming or reread_field(edit app) { app.enter() }
+    }
+
     ui.label(" Enter accept  Esc cancel", style: grid.faint, width: :fit)
   })
 

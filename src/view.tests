@@ -1,5 +1,5 @@
 import ./clashes
-import ./folder { Project }
+import ./folder { Project, Saved }
 import ./numbers
 import ./plan { Code, Pool }
 import ./samples { DrawnPlan, Rollout, build, phases_of }
@@ -36,7 +36,11 @@ fn Desk.new(rows: Str = town, size: (Int, Int) = (80, 24), take pool: Pool = [1,
 
 fn Desk.frame(edit self) -> tui.Frame {
   @session.render((edit provider) => with ui.View = edit provider {
-    show(edit @app, (edit app) => app.saved(0))
+    show(
+      edit @app,
+      (edit app) => app.saved(Saved { field: app.field.value, jobs: 0 }),
+      (edit _) => true,
+    )
   })
 }
 
