@@ -1,3 +1,4 @@
+import file_details
 import system { FakeDisk }
 
 with Fs, Disk, FileInfo, FileControl = FakeDisk.new()
@@ -106,4 +107,25 @@ test "a save works the second time, wherever the disk failed the first" {
   expect save("town", edit on_disk, latest).jobs == 1
   (found, _) = open("town")
   expect found.plan == latest and not found.is_list_stale
+}
+
+test "a save doesn't write over another of the files by way of a link" {
+  files = [
+    ("field.csv", "{header}A,0,0,1,1,\n"),
+    ("pool.txt", "1-9"),
+    ("plan.csv", "{header}A,0,0,1,1,\n"),
+    ("changes.csv", "an old list"),
+  ]
+  for (name, text) in files { put(name, text) }
+  (project, snapshot) = open("town")
+  var on_disk = Frozen.of(snapshot)
+
+  // One of the two is a file that a save writes.
+  (link, target) = (each(0..4), each(0..4))
+  if link == target or max(link, target) < 2 { return }
+  io.remove("town/{files[link].0}")
+  file_details.make_symlink_below(io.Folder.open_to_edit("town"), files[link].0, files[target].0)
+
+  expect (save("town", edit on_disk, recoded(project)) catch _ { none }) is none
+  expect io.read_text("town/{files[target].0}") == files[target].1
 }
