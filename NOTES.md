@@ -33,8 +33,9 @@
 - field.csv may have other columns. plan.csv may not, since saving would drop them.
 - A file with a mistake isn't opened: the program says where it is, and exits with 1.
 - field.csv is read again for each save, `c` and renaming, and the program says if it has changed.
-  If it can't be used then, they fail, though a save still writes plan.csv. pool.txt is only read at
+  If it has a mistake then, they fail, though a save still writes plan.csv. pool.txt is only read at
   the start.
+- A save is refused if a link makes plan.csv or changes.csv the same file as another of the four.
 - After a save fails, the plan counts as unsaved until one works, even if the edits are undone.
 - If changes.csv doesn't match the two tables, the program says so when it starts.
 - If unsaved work can't be set aside when the program is stopped, it's printed.

@@ -99,6 +99,7 @@ pub fn save(folder: Path, edit on_disk: Frozen<Snapshot>, plan: Plan) -> Saved {
     any read_field(_) returned now { written == changes.to_csv(changes.between(now, plan)).bytes }
   }
 
+  check_apart(folder, "plan.csv", ["field.csv", "pool.txt"])
   bytes = sheet.write(plan).into_bytes()
   path: Path = "{folder}/plan.csv"
   on_disk.value.replace_if_unchanged(path, bytes) catch e {
@@ -115,8 +116,18 @@ pub fn save(folder: Path, edit on_disk: Frozen<Snapshot>, plan: Plan) -> Saved {
   // This comes second so that a mistake in field.csv can't keep the planner's work off the disk.
   field = read_field(folder)
   list = changes.between(field, plan)
+  check_apart(folder, "changes.csv", ["field.csv", "pool.txt", "plan.csv"])
   io.save("{folder}/changes.csv", changes.to_csv(list))
   Saved { field, jobs: list.size }
+}
+
+// A save follows links, and one of those mustn't lead it to another of the project's files.
+fn check_apart(folder: Path, written: Str, others: [Str]) {
+  for other in others {
+    if io.is_same_file("{folder}/{written}", "{folder}/{other}") {
+      fail Unusable { message: "{written} and {other} are one file. Make the link a copy." }
+    }
+  }
 }
 
 // Keeps a plan that isn't going into plan.csv in a new file, and returns that file's name.

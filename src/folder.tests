@@ -127,5 +127,17 @@ test "a save doesn't write over another of the files by way of a link" {
   file_details.make_symlink_below(io.Folder.open_to_edit("town"), files[link].0, files[target].0)
 
   expect (save("town", edit on_disk, recoded(project)) catch _ { none }) is none
-  expect io.read_text("town/{files[target].0}") == files[target].1
+
+  // A link from changes.csv is only met once the plan has been written.
+  expected = if (link, target) == (3, 2) { "{header}A,0,0,2,1,\n" } else { files[target].1 }
+  expect io.read_text("town/{files[target].0}") == expected
+}
+
+test "plan.csv may be a link to a file of its own" {
+  put("spring.csv", "{header}A,0,0,1,1,\n")
+  file_details.make_symlink("spring.csv", "town/plan.csv")
+  (project, snapshot) = open("town")
+  var on_disk = Frozen.of(snapshot)
+  _ = save("town", edit on_disk, recoded(project))
+  expect io.read_text("town/spring.csv") == "{header}A,0,0,2,1,\n"
 }
