@@ -1,4 +1,5 @@
 // These tests run the real main on a simulated machine.
+import sim
 import extra/tui
 import server/scenarios {
   CommandResult, HostProcess, becomes_true, read_file, run_command, start_command, write_file,
@@ -232,5 +233,43 @@ test "a mistake that reaches field.csv holds back the list, but not the plan" wi
 
     write_file("town/field.csv", field)
     press(program, "s", "Saved, with 1 job")
+  })
+}
+
+// Waits for a save to end, and returns whether it worked.
+fn has_saved(program: HostProcess) -> Bool {
+  expect becomes_true(
+    1m,
+    () => screen(program).contains("Saved") or screen(program).contains("Not saved"),
+  )
+  screen(program).contains("Saved")
+}
+
+// More than a save makes.
+const file_operations = 60
+
+test "a slow save doesn't put its list over that of a later one" with scenarios {
+  in_town(() => {
+    write_file("town/plan.csv", field)
+    slow = start()
+    operation = each(1..=file_operations)
+    (_, overtaken) = sim.pause_at_file_operation(
+      operation,
+      3s,
+      () => {
+        slow.type_text("s")
+        has_saved(slow)
+      },
+      _ => {
+        quick = start()
+        quick.type_text("8\rs")
+        has_saved(quick)
+      },
+    )
+
+    if operation == file_operations { expect overtaken is none }
+    if overtaken == true {
+      expect read_file("town/changes.csv") == "{no_jobs}1,Mill,set code,1,8\n"
+    }
   })
 }
