@@ -248,28 +248,32 @@ fn has_saved(program: HostProcess) -> Bool {
 // More than a save makes.
 const file_operations = 60
 
-test "a slow save doesn't put its list over that of a later one" with scenarios {
+test "however two saves overlap, the list is that of the plan that stays" with scenarios {
   in_town(() => {
-    write_file("town/plan.csv", field)
+    if each(false, true) { write_file("town/plan.csv", field) }
     slow = start()
+    (slow_code, quick_code) = (each(1, 7), each(1, 8))  // 1 is no edit.
     operation = each(1..=file_operations)
-    (_, overtaken) = sim.pause_at_file_operation(
+    (slow_saved, quick_saved) = sim.pause_at_file_operation(
       operation,
       3s,
       () => {
-        slow.type_text("s")
+        slow.type_text("{slow_code}\rs")
         has_saved(slow)
       },
       _ => {
         quick = start()
-        quick.type_text("8\rs")
+        quick.type_text("{quick_code}\rs")
         has_saved(quick)
       },
     )
 
-    if operation == file_operations { expect overtaken is none }
-    if overtaken == true {
-      expect read_file("town/changes.csv") == "{no_jobs}1,Mill,set code,1,8\n"
-    }
+    if operation == file_operations { expect quick_saved is none }
+    expect slow_saved or quick_saved == true
+    code = [slow_code, quick_code].first_where(
+      code => read_file("town/plan.csv") == field_with(code)
+    ) else panic("plan.csv is neither planner's")
+    expect read_file("town/changes.csv")
+      == if code == 1 { no_jobs } else { "{no_jobs}1,Mill,set code,1,{code}\n" }
   })
 }
