@@ -9,6 +9,9 @@ import ./sheet
 // LTE's physical cell identities.
 const usual_pool = "0-503"
 
+// How long a save waits for another planner's, whose program may have been suspended.
+const time_for_a_save = 10s
+
 // `field` is the table that the crews have now.
 pub data Project {
   field: Plan,
@@ -83,7 +86,7 @@ pub data Saved { field: Plan, jobs: Size }
 // Writes plan.csv and then changes.csv. Fails with `changed`, and writes nothing, if plan.csv no
 // longer holds what `on_disk` does.
 pub fn save(folder: Path, edit on_disk: Frozen<Snapshot>, plan: Plan) -> Saved {
-  claim never uses files except [files.read, Snapshot.replace_if_unchanged, io.save]
+  claim never uses files except [files.read, io.lock, Snapshot.replace_if_unchanged, io.save]
 
   // plan.csv is only replaced if it still holds what this program last read or wrote.
   claim before Snapshot.replace_if_unchanged(seen, _, written, _) {
@@ -97,6 +100,11 @@ pub fn save(folder: Path, edit on_disk: Frozen<Snapshot>, plan: Plan) -> Saved {
   // The list starts from the table that the crews have now, and not from one that was read earlier.
   claim before io.save(_, written, _) {
     any read_field(_) returned now { written == changes.to_csv(changes.between(now, plan)).bytes }
+  }
+
+  // Planners take turns, so that the two files are from one save. Some disks have no locks.
+  _turn = io.lock("{folder}/", wait: time_for_a_save) catch io.Error { reason: :unsupported, .. } {
+    none
   }
 
   check_apart(folder, "plan.csv", ["field.csv", "pool.txt"])

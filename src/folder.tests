@@ -141,3 +141,21 @@ test "plan.csv may be a link to a file of its own" {
   _ = save("town", edit on_disk, recoded(project))
   expect io.read_text("town/spring.csv") == "{header}A,0,0,2,1,\n"
 }
+
+test "a save gives up on another that's stuck, and works once that has ended" {
+  put("field.csv", "{header}A,0,0,1,1,\n")
+  (project, snapshot) = open("town")
+  var on_disk = Frozen.of(snapshot)
+  stuck = io.lock("town/")
+  expect save("town", edit on_disk, recoded(project)) fails io.Error { reason: :busy, .. }
+  _ = take stuck
+  expect save("town", edit on_disk, recoded(project)).jobs == 1
+}
+
+test "a disk without locks can be saved on" {
+  put("field.csv", "{header}A,0,0,1,1,\n")
+  (project, snapshot) = open("town")
+  var on_disk = Frozen.of(snapshot)
+  Disk.has_flock = false
+  expect save("town", edit on_disk, recoded(project)).jobs == 1
+}

@@ -236,17 +236,17 @@ test "a mistake that reaches field.csv holds back the list, but not the plan" wi
   })
 }
 
-// Waits for a save to end, and returns whether it worked.
+// Waits for the first save to end, and returns whether it worked. This is quicker than `screen`.
 fn has_saved(program: HostProcess) -> Bool {
   expect becomes_true(
     1m,
-    () => screen(program).contains("Saved") or screen(program).contains("Not saved"),
+    () => ["Saved,", "saved:"].any(word => program.terminal_output().contains(word)),
   )
-  screen(program).contains("Saved")
+  program.terminal_output().contains("Saved,")
 }
 
 // More than a save makes.
-const file_operations = 60
+const file_operations = 45
 
 test "however two saves overlap, the list is that of the plan that stays" with scenarios {
   in_town(() => {
