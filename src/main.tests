@@ -277,3 +277,12 @@ test "however two saves overlap, the list is that of the plan that stays" with s
       == if code == 1 { no_jobs } else { "{no_jobs}1,Mill,set code,1,{code}\n" }
   })
 }
+
+test "saving on the way out warns of clashes too" with scenarios {
+  in_town(() => {
+    program = start()
+    program.type_text("\x1b[D9\rqs")
+    expect program.wait_for_exit(5s) == 0
+    expect screen(program).contains("Clashes remain in phase 1.")
+  })
+}
