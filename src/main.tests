@@ -278,11 +278,19 @@ test "however two saves overlap, the list is that of the plan that stays" with s
   })
 }
 
-test "saving on the way out warns of clashes too" with scenarios {
+test "each way of saving leaves each of its warnings in sight" with scenarios {
   in_town(() => {
     program = start()
-    program.type_text("\x1b[D9\rqs")
-    expect program.wait_for_exit(5s) == 0
-    expect screen(program).contains("Clashes remain in phase 1.")
+    (edits, warning) = each(
+      ("\x1b[D9\r", "Clashes remain in phase 1."),
+      ("\x7f\r", "1 antenna has no code."),
+      ("7\r", "field.csv has changed."),
+    )
+    if warning.starts_with("field.csv") { write_file("town/field.csv", field_with(8)) }
+
+    is_quitting = each(false, true)
+    program.type_text(if is_quitting { "{edits}qs" } else { "{edits}s" })
+    if is_quitting { expect program.wait_for_exit(5s) == 0 }
+    press(program, "", warning)
   })
 }
