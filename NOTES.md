@@ -37,6 +37,7 @@
   the start.
 - A save is refused if a link makes plan.csv or changes.csv the same file as another of the four.
 - Planners' saves take turns, on one machine and a disk with locks. One fails after a wait of 10 s.
+- The warnings of a save on the way out are printed once the screen has closed.
 - After a save fails, the plan counts as unsaved until one works, even if the edits are undone.
 - If changes.csv doesn't match the two tables, the program says so when it starts.
 - If unsaved work can't be set aside when the program is stopped, it's printed.

@@ -126,7 +126,11 @@ fn main() -> u8 {
   }
 
   match ending {
-    :quit => 0
+    :quit => {
+      // A save on the way out leaves no time to read its warning on the screen.
+      if state.app.notice is some(:warning(message)) { Console.print(message) }
+      0
+    }
     :interrupted => {
       rescue(path, state.app)
       130  // as a shell reports Ctrl-C

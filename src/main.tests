@@ -32,8 +32,8 @@ fn start() -> HostProcess {
 test "it shows the folder's table until q" with scenarios {
   in_town(() => {
     program = start()
-    program.type_text("q")
-    expect program.wait_for_exit(5s) == 0
+    program.type_text("uq")  // The warning that there's nothing to undo doesn't stay behind.
+    expect program.wait_for_exit(5s) == 0 and screen(program).is_blank()
   })
 }
 
