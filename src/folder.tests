@@ -159,3 +159,18 @@ test "a disk without locks can be saved on" {
   Disk.has_flock = false
   expect save("town", edit on_disk, recoded(project)).jobs == 1
 }
+
+test "a save works again after the disk went away in the middle of one" {
+  put("field.csv", "{header}A,0,0,1,1,\n")
+  (project, snapshot) = open("town")
+  var on_disk = Frozen.of(snapshot)
+
+  go_away_after(each(0..60))
+  _ = save("town", edit on_disk, recoded(project)).jobs catch _ { 0 }
+  Disk.failing_calls = []
+
+  expect save("town", edit on_disk, project.plan.with_code(0, 3)).jobs == 1
+}
+
+// Every later call fails, as when a network drive is lost.
+fn go_away_after(calls: Int) { Disk.failing_calls = [calls] + List.filled(100, 0) }
