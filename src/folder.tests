@@ -1,5 +1,6 @@
 import file_details
 import system { FakeDisk }
+import ./samples { Few }
 
 with Fs, Disk, FileInfo, FileControl = FakeDisk.new()
 
@@ -174,3 +175,30 @@ test "a save works again after the disk went away in the middle of one" {
 
 // Every later call fails, as when a network drive is lost.
 fn go_away_after(calls: Int) { Disk.failing_calls = [calls] + List.filled(100, 0) }
+
+// `calls` is how many of a save's calls work before the disk goes away.
+type Calls = Int where 0 <= it <= 60
+data Attempt { code: Few, calls: Calls }
+
+test "after any failed saves, one is refused just if someone else has written" (
+  attempts: List<Attempt>,
+  has_other_written: Bool,
+) {
+  put("field.csv", "{header}A,0,0,1,1,\n")
+  (project, snapshot) = open("town")
+  var on_disk = Frozen.of(snapshot)
+  for attempt in attempts.first_items(8) {
+    go_away_after(attempt.calls)
+    _ = save("town", edit on_disk, project.plan.with_code(0, attempt.code)).jobs catch _ { 0 }
+    Disk.failing_calls = []
+  }
+
+  if has_other_written {
+    put("plan.csv", "{header}A,0,0,9,1,\n")
+    expect save("town", edit on_disk, recoded(project)) fails io.Error { reason: :changed, .. }
+  } else {
+    expect save("town", edit on_disk, recoded(project)).jobs == 1
+  }
+
+  expect open("town").0.plan.antennas[0].code == if has_other_written { 9 } else { 2 }
+}
