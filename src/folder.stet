@@ -24,9 +24,12 @@ pub data Project {
 
 pub data Unusable { message: Text }
 
+// What plan.csv holds, unless someone else has changed it. A write that fails may still have taken
+// effect, so after one there are two possibilities.
+pub type OnDisk = List<Snapshot>
+
 // Each file may be missing. The plan starts as a copy of the field's table, which starts empty.
-// The Snapshot is what plan.csv holds, for `save`.
-pub fn open(folder: Path) -> (Project, Snapshot) {
+pub fn open(folder: Path) -> (Project, OnDisk) {
   if io.stat(folder)?.kind != :folder {
     fail Unusable { message: "{folder.display()} isn't a folder" }
   }
@@ -43,7 +46,7 @@ pub fn open(folder: Path) -> (Project, Snapshot) {
       .filter(name => name.starts_with("unsaved-") and name.ends_with(".csv")),
   }
 
-  (project, Snapshot { bytes: saved.map(text => copy text.bytes) })
+  (project, [Snapshot { bytes: saved.map(text => copy text.bytes) }])
 }
 
 pub fn read_field(folder: Path) -> Plan {
@@ -83,14 +86,14 @@ fn read_if_there(folder: Path, name: Str) -> Text? {
 // The table that the written list starts from, and how many jobs it has.
 pub data Saved { field: Plan, jobs: Size }
 
-// Writes plan.csv and then changes.csv. Fails with `changed`, and writes nothing, if plan.csv no
-// longer holds what `on_disk` does.
-pub fn save(folder: Path, edit on_disk: Frozen<Snapshot>, plan: Plan) -> Saved {
+// Writes plan.csv and then changes.csv. Fails with `changed`, and writes nothing, if someone
+// else has changed plan.csv.
+pub fn save(folder: Path, edit on_disk: Frozen<OnDisk>, plan: Plan) -> Saved {
   claim never uses files except [files.read, io.lock, Snapshot.replace_if_unchanged, io.save]
 
   // plan.csv is only replaced if it still holds what this program last read or wrote.
   claim before Snapshot.replace_if_unchanged(seen, _, written, _) {
-    seen.bytes == (old on_disk).value.bytes and written == sheet.write(plan).bytes
+    (old on_disk).value.has(seen) and written == sheet.write(plan).bytes
   }
 
   // The list is only written once its plan has been, and a save only succeeds with both.
@@ -110,16 +113,11 @@ pub fn save(folder: Path, edit on_disk: Frozen<Snapshot>, plan: Plan) -> Saved {
   check_apart(folder, "plan.csv", ["field.csv", "pool.txt"])
   bytes = sheet.write(plan).into_bytes()
   path: Path = "{folder}/plan.csv"
-  on_disk.value.replace_if_unchanged(path, bytes) catch e {
-    // A sync can fail after the file was replaced. That mustn't pass for someone else's save later.
-    if e.reason is not :changed and ((io.read(path) == bytes) catch _ { false }) {
-      on_disk = Frozen.of(Snapshot { bytes })
-    }
-
-    fail e
-  }
-
-  on_disk = Frozen.of(Snapshot { bytes })
+  found = file_changes.snapshot(path)
+  if not on_disk.value.has(found) { fail io.error(path, :changed) }
+  on_disk = Frozen.of([found, Snapshot { bytes }])
+  found.replace_if_unchanged(path, bytes)
+  on_disk = Frozen.of([Snapshot { bytes }])
 
   // This comes second so that a mistake in field.csv can't keep the planner's work off the disk.
   field = read_field(folder)

@@ -56,8 +56,8 @@ fn recoded(project: Project) -> Plan { project.plan.with_code(0, 2) }
 
 test "saving writes the plan and the change list, and leaves the field's table" {
   put("field.csv", "{header}A,0,0,1,1,\n")
-  (project, snapshot) = open("town")
-  var on_disk = Frozen.of(snapshot)
+  (project, opened) = open("town")
+  var on_disk = Frozen.of(opened)
   expect save("town", edit on_disk, project.plan).jobs == 0
   expect save("town", edit on_disk, recoded(project)).jobs == 1
   expect io.read_text("town/field.csv") == "{header}A,0,0,1,1,\n"
@@ -72,15 +72,15 @@ test "saving writes the plan and the change list, and leaves the field's table" 
 
 test "a plan that begins with a byte-order mark can be saved again" {
   put("plan.csv", "\u{feff}{header}Mühle,0,0,1,1,\n")
-  (project, snapshot) = open("town")
-  var on_disk = Frozen.of(snapshot)
+  (project, opened) = open("town")
+  var on_disk = Frozen.of(opened)
   expect save("town", edit on_disk, project.plan).jobs == 3
 }
 
 test "after a power cut the plan is whole, and a list that doesn't match it is noticed" {
   put("field.csv", "{header}A,0,0,1,1,\n")
-  (project, snapshot) = open("town")
-  var on_disk = Frozen.of(snapshot)
+  (project, opened) = open("town")
+  var on_disk = Frozen.of(opened)
   _ = save("town", edit on_disk, project.plan)
 
   Disk.power_loss_after = each(0..20)
@@ -97,8 +97,8 @@ test "after a power cut the plan is whole, and a list that doesn't match it is n
 
 test "a save works the second time, wherever the disk failed the first" {
   put("field.csv", "{header}A,0,0,1,1,\n")
-  (project, snapshot) = open("town")
-  var on_disk = Frozen.of(snapshot)
+  (project, opened) = open("town")
+  var on_disk = Frozen.of(opened)
 
   Disk.failing_changes = [each(0..20)]
   _ = save("town", edit on_disk, recoded(project)).jobs catch _ { 0 }
@@ -118,8 +118,8 @@ test "a save doesn't write over another of the files by way of a link" {
     ("changes.csv", "an old list"),
   ]
   for (name, text) in files { put(name, text) }
-  (project, snapshot) = open("town")
-  var on_disk = Frozen.of(snapshot)
+  (project, opened) = open("town")
+  var on_disk = Frozen.of(opened)
 
   // One of the two is a file that a save writes.
   (link, target) = (each(0..4), each(0..4))
@@ -137,16 +137,16 @@ test "a save doesn't write over another of the files by way of a link" {
 test "plan.csv may be a link to a file of its own" {
   put("spring.csv", "{header}A,0,0,1,1,\n")
   file_details.make_symlink("spring.csv", "town/plan.csv")
-  (project, snapshot) = open("town")
-  var on_disk = Frozen.of(snapshot)
+  (project, opened) = open("town")
+  var on_disk = Frozen.of(opened)
   _ = save("town", edit on_disk, recoded(project))
   expect io.read_text("town/spring.csv") == "{header}A,0,0,2,1,\n"
 }
 
 test "a save gives up on another that's stuck, and works once that has ended" {
   put("field.csv", "{header}A,0,0,1,1,\n")
-  (project, snapshot) = open("town")
-  var on_disk = Frozen.of(snapshot)
+  (project, opened) = open("town")
+  var on_disk = Frozen.of(opened)
   stuck = io.lock("town/")
   expect save("town", edit on_disk, recoded(project)) fails io.Error { reason: :busy, .. }
   _ = take stuck
@@ -155,16 +155,16 @@ test "a save gives up on another that's stuck, and works once that has ended" {
 
 test "a disk without locks can be saved on" {
   put("field.csv", "{header}A,0,0,1,1,\n")
-  (project, snapshot) = open("town")
-  var on_disk = Frozen.of(snapshot)
+  (project, opened) = open("town")
+  var on_disk = Frozen.of(opened)
   Disk.has_flock = false
   expect save("town", edit on_disk, recoded(project)).jobs == 1
 }
 
 test "a save works again after the disk went away in the middle of one" {
   put("field.csv", "{header}A,0,0,1,1,\n")
-  (project, snapshot) = open("town")
-  var on_disk = Frozen.of(snapshot)
+  (project, opened) = open("town")
+  var on_disk = Frozen.of(opened)
 
   go_away_after(each(0..60))
   _ = save("town", edit on_disk, recoded(project)).jobs catch _ { 0 }
@@ -185,8 +185,8 @@ test "after any failed saves, one is refused just if someone else has written" (
   has_other_written: Bool,
 ) {
   put("field.csv", "{header}A,0,0,1,1,\n")
-  (project, snapshot) = open("town")
-  var on_disk = Frozen.of(snapshot)
+  (project, opened) = open("town")
+  var on_disk = Frozen.of(opened)
   for attempt in attempts.first_items(8) {
     go_away_after(attempt.calls)
     _ = save("town", edit on_disk, project.plan.with_code(0, attempt.code)).jobs catch _ { 0 }

@@ -2,14 +2,13 @@
 //
 // Opens a project's table of antenna codes on the terminal.
 import cli
-import file_changes { Snapshot }
 import io
 import screen_io { ScreenIo }
 import system
 import terminal
 import extra/term_ui as ui
 import ./app { App }
-import ./folder
+import ./folder { OnDisk }
 import ./plan { Plan }
 import ./sheet
 import ./view
@@ -24,14 +23,13 @@ Options is cli.Cli { folder as "FOLDER" }
 // How long the program has to finish after a signal such as SIGTERM.
 const time_to_stop = 5s
 
-// `on_disk` is what plan.csv held when this program last read or wrote it.
-type State { app: App, on_disk: Frozen<Snapshot> }
+type State { app: App, on_disk: Frozen<OnDisk> }
 
 // Nothing else writes a file, or counts the plan as saved.
 claim never uses files except [files.read, folder.save, folder.set_aside]
 claim never uses App.saved except [save]
 
-fn save(path: Path, edit on_disk: Frozen<Snapshot>, edit app: App) {
+fn save(path: Path, edit on_disk: Frozen<OnDisk>, edit app: App) {
   // The plan counts as saved just if it was this plan that was written, and nothing failed.
   claim before folder.save(_, _, plan) { plan == (old app).current.plan }
   claim app.is_saved() == folder.save returned _
@@ -112,14 +110,14 @@ fn main() -> u8 {
 
   options = cli.read<Options>("codeplan") catch e { return cli.report(e) }
   path = options.folder.path()
-  (project, snapshot) = folder.open(path) catch e {
+  (project, opened) = folder.open(path) catch e {
     return match e {
       folder.Unusable(problem) => io.report(1, "codeplan: {system.unquoted_line(problem.message)}")
       io.Error(problem) => io.report(1, "codeplan: {problem}")
     }
   }
 
-  var state = State { app: App.new(project), on_disk: Frozen.of(snapshot) }
+  var state = State { app: App.new(project), on_disk: Frozen.of(opened) }
   ending = run_on_screen(path, edit state) catch e {
     rescue(path, state.app)
     return io.report(1, "codeplan: can't use the terminal: {e}")
