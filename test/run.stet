@@ -12,17 +12,20 @@ const rows = 200
 
 fn name(column: Int, row: Int) -> Text { "S{column}-{row}" }
 
-// 50,000 antennas on a grid, each with up to 24 neighbors. Codes repeat every five, which is just
-// out of reach, apart from the last antenna's, which is its western neighbor's.
-fn network() -> Text {
+// Codes repeat every five, which is just out of reach, apart from the last antenna's, which is its
+// western neighbor's.
+fn nearly_planned(column: Int, row: Int) -> Text {
+  is_last = row == rows - 1 and column == columns - 1
+  code = (if is_last { column - 1 } else { column }) % 5 + row % 5 * 5
+  "{code},{if is_last { 5 } else { 1 }}-5"
+}
+
+// 50,000 antennas on a grid, each with up to 24 neighbors.
+fn network(code_and_phases: fn(Int, Int) -> Text) -> Text {
   var text = "name,east,north,code,phases,neighbors\n"
   for row in 0..rows {
     for column in 0..columns {
-      is_last = row == rows - 1 and column == columns - 1
-      code = (if is_last { column - 1 } else { column }) % 5 + row % 5 * 5
-      text.add(
-        "{name(column, row)},{column * 500},{row * 500},{code},{if is_last { 5 } else { 1 }}-5,"
-      )
+      text.add("{name(column, row)},{column * 500},{row * 500},{code_and_phases(column, row)},")
       for y in max(row - 2, 0)..min(row + 3, rows) {
         for x in max(column - 2, 0)..min(column + 3, columns) {
           if (x, y) != (column, row) { text.add(" {name(x, y)}") }
@@ -48,9 +51,11 @@ fn press(terminal: net.Conn, edit screen: tui.Pane, keys: Str, text: Str) {
   Console.print("{(Clock.monotonic() - start).ms()} ms until: {text}")
 }
 
-fn main() {
-  io.save("field.csv", network())
+// Runs the program on a table, and quits once `sitting` has saved.
+fn with_table<E>(field: Str, sitting: fn(net.Conn, edit tui.Pane) fails E) {
+  io.save("field.csv", field)
   io.save("pool.txt", "0-65535")
+  io.remove("plan.csv")
   program = settings.program("PROGRAM") else panic("PROGRAM isn't set")
   options = exec.Start {
     input: :terminal,
@@ -63,7 +68,15 @@ fn main() {
   :started(child) = exec.start("{program} .", options) else panic("it didn't start")
   terminal = Exec.stream(child, :input) else panic("it has no terminal")
   var screen = tui.Pane.new(80, 24, 0)
+  sitting(terminal, edit screen)
+  terminal.add("q".bytes)
 
+  // Read to the end, since it can't end while the terminal's buffer is full.
+  while tasks.limit_waits(10s, () => terminal.next()) is not none {}
+  if not exec.wait_for_end(child) is :exited(0) { panic("it didn't end cleanly") }
+}
+
+fn use_each_command(terminal: net.Conn, edit screen: tui.Pane) {
   // The pair clashes once as neighbors, and at each of the 7 neighbors that they have in common.
   press(terminal, edit screen, "", "4: none  5: 8")
   press(terminal, edit screen, "\x1b[B", "Clashes of S1-0")
@@ -78,12 +91,20 @@ fn main() {
   press(terminal, edit screen, "x", "Removed New")
   press(terminal, edit screen, "c", "Change list: 1 job")
   press(terminal, edit screen, "\x1bs", "Saved, with 1 job")
-  terminal.add("q".bytes)
-
-  // Read to the end, since it can't end while the terminal's buffer is full.
-  while tasks.limit_waits(10s, () => terminal.next()) is not none {}
-  if not exec.wait_for_end(child) is :exited(0) { panic("it didn't end cleanly") }
   if not io.read_text("changes.csv").ends_with("to\n5,S249-199,set code,23,25\n") {
     panic("the change list is wrong")
   }
+}
+
+// Every antenna still has the placeholder 0, in every phase, so this is the most that can clash.
+fn start_planning(terminal: net.Conn, edit screen: tui.Pane) {
+  press(terminal, edit screen, "", "Clashes of S0-0")
+  press(terminal, edit screen, "/S125-100\r", "Clashes of S125-100")
+  press(terminal, edit screen, "f\r", "now has code 1")
+  press(terminal, edit screen, "s", "Clashes remain in phases 1-99.")
+}
+
+fn main() {
+  with_table(network(nearly_planned), use_each_command)
+  with_table(network((_, _) => "0,1-99"), start_planning)
 }
