@@ -123,9 +123,7 @@ pub fn App.troubled_phases(self, row: Row) -> List<Phase> {
       })
   }
 
-  clashes.by_phase(@current.plan, row)
-    .filter(entry => @is_in_view(entry.phase) and not entry.clashes.is_empty())
-    .map(entry => entry.phase)
+  clashes.phases_with_clashes(@current.plan, row).filter(phase => @is_in_view(phase))
 }
 
 pub fn App.is_in_view(self, phase: Phase) -> Bool { @phase is none or @phase == phase }

@@ -1,5 +1,5 @@
 // Finds the clashes that an antenna has a part in, phase by phase.
-import ./plan { Phase, Plan, Row }
+import ./plan { Phase, Phases, Plan, Row, max_phase }
 
 // Two antennas with one code, of which `first` is higher in the table. They're neighbors, or else
 // they confuse their common neighbor `via`. A pair that does both has a clash for each.
@@ -52,6 +52,19 @@ pub fn by_phase(plan: Plan, row: Row) -> List<PhaseClashes> {
     phase,
     clashes: candidates.filter(clash => all_operate(plan, clash, phase)),
   })
+}
+
+// The phases in which the antenna has a part in a clash. This is quicker than listing those.
+pub fn phases_with_clashes(plan: Plan, row: Row) -> List<Phase> {
+  require row < plan.size()
+  claim every phase: Phase {
+    result.has(phase) == any clash: Clash { involves(clash, row) and is_clash(plan, clash, phase) }
+  }
+
+  candidates = ignoring_phases(plan, row)
+  plan.antennas[row].phases.filter(
+    phase => candidates.any(clash => all_operate(plan, clash, phase))
+  )
 }
 
 fn all_operate(plan: Plan, clash: Clash, phase: Phase) -> Bool {
@@ -159,14 +172,31 @@ fn pairs(plan: Plan, row: Row, rows: [Row], via: Row?) -> List<Clash> {
 
 // Counts the clashes of each phase in which anything operates, from the earliest.
 pub fn count_by_phase(plan: Plan) -> List<(Phase, Int)> {
-  var counts = Map<Phase, Int>()
+  // There can be millions of clashes, but few sets of phases, so they're counted by set first.
+  sets = plan.antennas.map(antenna => as_bits(antenna.phases))
+  var by_set = Map.of(sets, set => (set, 0))
   for row in 0..plan.size() {
-    for entry in by_phase(plan, row) {
-      counts.get_or_insert(entry.phase, 0) += entry.clashes.count(clash => clash.first == row)
+    for clash in ignoring_phases(plan, row) {
+      if clash.first != row { continue }
+      by_set.increment(sets[row] & sets[clash.second] & sets[clash.via else row])
+    }
+  }
+
+  var counts = Map<Phase, Int>()
+  for set, count in by_set {
+    for phase in 1..=max_phase {
+      if ((set >> phase) & 1) == 1 { counts.get_or_insert(phase, 0) += count }
     }
   }
 
   counts.into_list().sorted()
+}
+
+// Bit n stands for phase n.
+fn as_bits(phases: Phases) -> i128 {
+  var bits: i128 = 0
+  for phase in phases { bits |= i128(1) << phase }
+  bits
 }
 
 // Gives what `count_by_phase(after)` would, from the `counts` of `before`, without visiting every
