@@ -421,3 +421,9 @@ test "the line of keys fits 80 columns" {
   last_line = desk.press(each("", "f", "\t")).trim().lines().last() else ""
   expect last_line.contains("n next clash") and last_line.ends_with("q quit")
 }
+
+test "just the codes that are missing or outside the pool are yellow" {
+  var desk = Desk.new("{header}A,0,0,1,1,B\nB,0,0,9,1,C\nC,0,0,,1,\n")
+  yellow = desk.frame().runs().flat_map(runs => runs).filter(run => run.style.color == :yellow)
+  expect yellow.map(run => run.text.trim()) == ["9", "-"]
+}
