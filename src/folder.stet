@@ -89,7 +89,7 @@ pub data Saved { field: Plan, jobs: Size }
 // Writes plan.csv and then changes.csv. Fails with `changed`, and writes nothing, if someone
 // else has changed plan.csv.
 pub fn save(folder: Path, edit on_disk: Frozen<OnDisk>, plan: Plan) -> Saved {
-  claim never uses files except [files.read, io.lock, Snapshot.replace_if_unchanged, io.save]
+  claim never uses files except [files.read, take_turn, Snapshot.replace_if_unchanged, io.save]
 
   // plan.csv is only replaced if it still holds what this program last read or wrote.
   claim before Snapshot.replace_if_unchanged(seen, _, written, _) {
@@ -105,11 +105,7 @@ pub fn save(folder: Path, edit on_disk: Frozen<OnDisk>, plan: Plan) -> Saved {
     any read_field(_) returned now { written == changes.to_csv(changes.between(now, plan)).bytes }
   }
 
-  // Planners take turns, so that the two files are from one save. Some disks have no locks.
-  _turn = io.lock("{folder}/", wait: time_for_a_save) catch io.Error { reason: :unsupported, .. } {
-    none
-  }
-
+  _turn = take_turn(folder)
   check_apart(folder, "plan.csv", ["field.csv", "pool.txt"])
   bytes = sheet.write(plan).into_bytes()
   path: Path = "{folder}/plan.csv"
@@ -125,6 +121,14 @@ pub fn save(folder: Path, edit on_disk: Frozen<OnDisk>, plan: Plan) -> Saved {
   check_apart(folder, "changes.csv", ["field.csv", "pool.txt", "plan.csv"])
   io.save("{folder}/changes.csv", changes.to_csv(list))
   Saved { field, jobs: list.size }
+}
+
+// Planners take turns, so that the two files are from one save. Some disks have no locks.
+fn take_turn(folder: Path) -> io.Lock? {
+  claim never uses files except [io.Folder.open_to_edit, io.Folder.lock]
+
+  opened = io.Folder.open_to_edit(folder)
+  opened.lock(wait: time_for_a_save) catch io.Error { reason: :unsupported, .. } { none }
 }
 
 // A save follows links, and one of those mustn't lead it to another of the project's files.

@@ -294,3 +294,10 @@ test "each way of saving leaves each of its warnings in sight" with scenarios {
     press(program, "", warning)
   })
 }
+
+test "it saves however the folder's name is written" with scenarios {
+  in_town(() => {
+    program = start_command(each("town/", "town/.", "./town", "/here/town"), has_terminal: true)
+    press(program, "7\rs", "Saved, with 1 job")
+  })
+}
