@@ -7,6 +7,15 @@
 - **What is the change list measured from?** Here it's the table that the crews have now, field.csv,
   and not the start of the session. So it lasts from one sitting to the next.
 - **Can an antenna change its code between phases?** Here it can't: it has one code in all of them.
+- **Will field.csv be replaced halfway through a list?** Here it's only meant to be once the jobs
+  are done. A link's two ends can be dropped in different phases, so a table from in between may
+  name an antenna that's gone, and is refused. One with a new link at just one end gets no job for
+  the other.
+- **Should the plan take in what others change in field.csv?** Here it doesn't. The list has the
+  crews undo those changes, and remove antennas that the plan lacks. The program only says that
+  field.csv has changed, or that changes.csv doesn't match.
+- **How far back should undo go?** Here it goes to the start of the sitting. With 50,000 antennas,
+  each edit keeps about 1 MB, and each removal 12 MB.
 
 ## Rules that must always hold
 1. Every clash is shown, in each phase in which it happens, and in no other.
@@ -30,7 +39,8 @@
 - A link that a file lists at one end holds at both. That's no job for the crews.
 - A job is due before the antenna's first phase. A change of phases is due before the first that
   differs, and a new link, which is a job at each end, before the later of the two first phases.
-- field.csv may have other columns. plan.csv may not, since saving would drop them.
+- field.csv may have other columns, if no two have one name. plan.csv may not, since saving would
+  drop them.
 - A file with a mistake isn't opened: the program says where it is, and exits with 1.
 - field.csv is read again for each save, `c` and renaming, and the program says if it has changed.
   If it has a mistake then, they fail, though a save still writes plan.csv. pool.txt is only read at
