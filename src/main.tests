@@ -249,6 +249,7 @@ fn has_saved(program: HostProcess) -> Bool {
 const file_operations = 45
 
 test "however two saves overlap, the list is that of the plan that stays" with scenarios {
+  set_time_limit(120s)
   in_town(() => {
     if each(false, true) { write_file("town/plan.csv", field) }
     slow = start()
