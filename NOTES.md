@@ -1,21 +1,10 @@
 # Notes
 
 ## Open questions
-- **Can an antenna that's switched off be confused?** The spec only says that the two antennas with
-  the code have to operate. Here their common neighbor has to operate in that phase too, so a code
-  can be free even though it's used across a neighbor that never operates with both.
-- **What is the change list measured from?** Here it's the table that the crews have now, field.csv,
-  and not the start of the session. So it lasts from one sitting to the next.
-- **Can an antenna change its code between phases?** Here it can't: it has one code in all of them.
 - **Will field.csv be replaced halfway through a list?** Here it's only meant to be once the jobs
   are done. A link's two ends can be dropped in different phases, so a table from in between may
   name an antenna that's gone, and is refused. One with a new link at just one end gets no job for
   the other.
-- **Should the plan take in what others change in field.csv?** Here it doesn't. The list has the
-  crews undo those changes, and remove antennas that the plan lacks. The program only says that
-  field.csv has changed, or that changes.csv doesn't match.
-- **How far back should undo go?** Here it goes to the start of the sitting. With 50,000 antennas,
-  each edit keeps about 1 MB, and each removal 12 MB.
 
 ## Rules that must always hold
 1. Every clash is shown, in each phase in which it happens, and in no other.
@@ -30,12 +19,18 @@
 - The list of free codes starts at the best one, each time that it's opened and for each antenna.
 - A pair has one clash for being neighbors, and one for each common neighbor that it confuses.
 - An antenna without a code clashes with nothing, but can be confused.
+- An antenna that's switched off can't be confused. So a code can be free even though it's used
+  across a neighbor that never operates with both.
+- An antenna has one code in all phases.
 - A code that clashes can be typed, and saved with a warning. One outside the pool can't be typed,
   but is kept if a file has it.
 - A name is one word, without commas or semicolons. Capitals matter, except in a search.
 - Antennas are matched by name, so one that's in field.csv can't be renamed. One that's in field.csv
   and not in plan.csv is listed for removal, even if it only reached field.csv later.
 - A new antenna starts with the selected one's position and phases, and no code or neighbors.
+- Undo goes back to the start of the sitting.
+- The list is measured from field.csv, so it lasts from one sitting to the next.
+- The plan doesn't take in what others change in field.csv. The list has the crews undo it.
 - A link that a file lists at one end holds at both. That's no job for the crews.
 - A job is due before the antenna's first phase. A change of phases is due before the first that
   differs, and a new link, which is a job at each end, before the later of the two first phases.
@@ -47,6 +42,9 @@
   the start.
 - A save is refused if a link makes plan.csv or changes.csv the same file as another of the four.
 - Planners' saves take turns, on one machine and a disk with locks. One fails after a wait of 10 s.
+- Each save whose list removes antennas warns of it. It names up to three, in the list's order, and
+  counts the rest. This follows any "field.csv has changed.", and comes before the warnings about
+  clashes and missing codes.
 - The warnings of a save on the way out are printed once the screen has closed.
 - After a save fails, the plan counts as unsaved until one works, even if the edits are undone.
 - If changes.csv doesn't match the two tables, the program says so when it starts.
