@@ -302,3 +302,37 @@ test "it saves however the folder's name is written" with scenarios {
     press(program, "7\rs", "Saved, with 1 job")
   })
 }
+
+const header = "name,east,north,code,phases,neighbors\n"
+
+// Starts the program on a field.csv with these rows.
+fn start_on(rows: Str) -> HostProcess {
+  write_file("town/field.csv", "{header}{rows}")
+  program = start_command("town", has_terminal: true)
+  press(program, "", "Clashes of")
+  program
+}
+
+// Whether a row of the screen's table has just these cells.
+fn shows_row(program: HostProcess, cells: Str) -> Bool {
+  screen(program).lines().any(line => line.replace("│", "").words().list().join(" ") == cells)
+}
+
+const one_sided = "A,0,0,1,1 2,B\nB,100,0,2,2,\n"
+
+test "a link that the field has at one end is added at the other" with scenarios {
+  in_town(() => {
+    program = start_on(one_sided)
+    expect shows_row(program, "A 0 0 1 1-2 B") and shows_row(program, "B 100 0 2 2 A")
+    press(program, "s", "Saved")
+    expect read_file("town/plan.csv") == "{header}A,0,0,1,1 2,B\nB,100,0,2,2,A\n"
+    expect read_file("town/changes.csv") == "{no_jobs}2,B,add neighbor,,A\n"
+  })
+}
+
+test "a link that the field has at one end is only dropped there" with scenarios {
+  in_town(() => {
+    press(start_on(one_sided), "\x1b[C\x1b[C\x7f\rs", "Saved")
+    expect read_file("town/changes.csv") == "{no_jobs}1,A,drop neighbor,B,\n"
+  })
+}
