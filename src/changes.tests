@@ -1,4 +1,9 @@
-import ./samples { DrawnPlan, Rollout, build, phases_of }
+import io
+import system { FakeDisk }
+import ./folder
+import ./samples { DrawnPlan, Rollout, build, name_of, phases_of }
+
+with Fs, Disk, FileInfo, FileControl = FakeDisk.new()
 
 fn table_of(rows: Str) -> Plan {
   sheet.read("name,east,north,code,phases,neighbors\n{rows}", :refuse)
@@ -110,16 +115,12 @@ fn on_air(masts: Map<Text, Mast>, phase: Int) -> Map<Text, Mast> {
   }))
 }
 
-test "crews who follow the list have the plan on the air in each phase" (
-  first: DrawnPlan,
-  second: DrawnPlan,
-  removed: u8,
+fn expect_plan_in_time(
+  take masts: Map<Text, Mast>,
+  changes: [Change],
+  plan: Plan,
   rollout: Rollout,
 ) {
-  field = build(first, rollout)
-  var plan = build(second, rollout), masts = masts_of(field)
-  plan.remove(Int(removed) % plan.size())
-  changes = between(field, plan)
   expect changes.map(change => change.phase).is_sorted()
   for phase in phases_of(rollout) {
     for change in changes.filter(change => change.phase == phase) { carry_out(edit masts, change) }
@@ -127,4 +128,58 @@ test "crews who follow the list have the plan on the air in each phase" (
   }
 
   expect masts == masts_of(plan)
+}
+
+test "crews who follow the list have the plan on the air in each phase" (
+  first: DrawnPlan,
+  second: DrawnPlan,
+  removed: u8,
+  rollout: Rollout,
+) {
+  field = build(first, rollout)
+  var plan = build(second, rollout)
+  plan.remove(Int(removed) % plan.size())
+  expect_plan_in_time(masts_of(field), between(field, plan), plan, rollout)
+}
+
+// Each antenna lists the names in its own `links`, whether or not they list it back.
+fn untidy_masts(drawn: DrawnPlan, rollout: Rollout) -> Map<Text, Mast> {
+  var masts = masts_of(build(drawn, rollout))
+  for row, antenna in drawn {
+    edit listed = masts[name_of(row)].neighbors
+    listed = Set()
+    for other in 0..drawn.size {
+      if other != row and ((antenna.links >> other) & 1) == 1 { listed.add(name_of(other)) }
+    }
+  }
+
+  masts
+}
+
+// Opens a folder whose field.csv has just what the masts have, and returns its change list.
+fn jobs_for(masts: Map<Text, Mast>, plan: Plan) -> List<Change> {
+  var text = "name,east,north,code,phases,neighbors\n"
+  for name, mast in masts {
+    position = mast.position.trim_prefix("E ").replace(" N ", ",")
+    code = mast.code.trim_prefix("none")
+    text.add("{name},{position},{code},{mast.phases},{mast.neighbors.keys().join(" ")}\n")
+  }
+
+  io.make_folders("town")
+  io.save("town/field.csv", text)
+  io.save("town/plan.csv", sheet.write(plan))
+  (project, _) = folder.open("town")
+  between(project.field, project.plan)
+}
+
+test "crews end up with the plan, whatever the field's antennas list" (
+  first: DrawnPlan,
+  second: DrawnPlan,
+  removed: u8,
+  rollout: Rollout,
+) {
+  masts = untidy_masts(first, rollout)
+  var plan = build(second, rollout)
+  plan.remove(Int(removed) % plan.size())
+  expect_plan_in_time(masts, jobs_for(masts, plan), plan, rollout)
 }

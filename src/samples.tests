@@ -12,7 +12,7 @@ pub fn line_of(antennas: [(Code?, Phases)], links: [(Row, Row)]) -> Plan {
   plan
 }
 
-fn name_of(row: Row) -> Text { "{Char(u8('A' + row))}" }
+pub fn name_of(row: Row) -> Text { "{Char(u8('A' + row))}" }
 
 // There are few of everything, so that codes, phases and distances often coincide.
 pub type Few = Int where 0 <= it <= 3
