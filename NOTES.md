@@ -3,15 +3,15 @@
 ## Open questions
 - **Will field.csv be replaced halfway through a list?** Here it's only meant to be once the jobs
   are done. A link's two ends can be dropped in different phases, so a table from in between may
-  name an antenna that's gone, and is refused. One with a new link at just one end gets no job for
-  the other.
+  name an antenna that's gone, and is refused.
 
 ## Rules that must always hold
 1. Every clash is shown, in each phase in which it happens, and in no other.
 2. A suggested code causes no direct or shared-neighbor clash in any phase.
 3. Every free code of the pool is offered, the farthest reuse first. If none is free, I'm told so.
 4. If A is a neighbor of B, then B is a neighbor of A.
-5. Crews who carry out the change list end up with just my plan, in time for each phase.
+5. Crews who carry out the change list end up with just my plan, in time for each phase, with each
+   link at both ends, even from a field whose links are one-sided.
 6. My work isn't lost unless I say so, and saving it doesn't overwrite someone else's.
 
 ## Other rules
@@ -31,9 +31,11 @@
 - Undo goes back to the start of the sitting.
 - The list is measured from field.csv, so it lasts from one sitting to the next.
 - The plan doesn't take in what others change in field.csv. The list has the crews undo it.
-- A link that a file lists at one end holds at both. That's no job for the crews.
+- A link that a file lists at one end holds at both in the plan, also one that starts as a copy of
+  field.csv. An antenna's neighbor jobs are just the differences between what its own row of
+  field.csv lists and what the plan gives it.
 - A job is due before the antenna's first phase. A change of phases is due before the first that
-  differs, and a new link, which is a job at each end, before the later of the two first phases.
+  differs, and a new neighbor before the later of the two first phases.
 - field.csv may have other columns, if no two have one name. plan.csv may not, since saving would
   drop them.
 - A file with a mistake isn't opened: the program says where it is, and exits with 1.

@@ -3,6 +3,7 @@ import unicode
 import ./cells { Column, Refusal }
 import ./changes { Change }
 import ./clashes { Clash, involves, is_clash }
+import ./field { Field }
 import ./folder { Project, Saved }
 import ./numbers
 import ./plan { Antenna, Code, Phase, Plan, Pool, Row }
@@ -23,7 +24,7 @@ pub type Notice = info(Text) | warning(Text)
 // This is copied at every key, so all that's large is Frozen.
 pub type App {
   // What field.csv held when it was last read.
-  pub readonly field: Frozen<Plan>,
+  pub readonly field: Frozen<Field>,
   pub readonly pool: Frozen<Pool>,
   pub readonly current: Frozen<Version>,
   past: List<Step> = [],
@@ -279,7 +280,7 @@ fn App.go_to(edit self, take step: Step) -> Step {
 pub fn App.warn(edit self, message: Str) { @notice = :warning(message) }
 
 // Returns whether the crews' table has changed.
-pub fn App.set_field(edit self, take field: Plan) -> Bool {
+pub fn App.set_field(edit self, take field: Field) -> Bool {
   if field == @field.value { return false }
   @field = Frozen.of(field)
   true

@@ -2,6 +2,7 @@
 part crews
 
 import csv
+import ./field { Field }
 import ./plan { Antenna, Phase, Plan, Row, max_phase }
 import ./sheet
 
@@ -24,13 +25,18 @@ spec fn named(plan: Plan, name: Str) -> Antenna? {
   plan.antennas[row].value
 }
 
+spec fn in_field(field: Field, name: Str) -> Antenna? {
+  row = try field.find(name)
+  field.antennas[row].value
+}
+
 spec fn are_linked(plan: Plan, name: Str, other: Str) -> Bool {
   plan.find(name) is some(a) and plan.find(other) is some(b) and plan.are_neighbors(a, b)
 }
 
 // Whether the job is one that the crews need, with the right values and the right phase.
-spec fn is_needed(field: Plan, plan: Plan, change: Change) -> Bool {
-  match (named(field, change.antenna), named(plan, change.antenna)) {
+spec fn is_needed(field: Field, plan: Plan, change: Change) -> Bool {
+  match (in_field(field, change.antenna), named(plan, change.antenna)) {
     (none, none) => false
     (some(before), none) => is_removal(before, change)
     (none, some(after)) =>
@@ -79,14 +85,14 @@ spec fn is_first_difference(before: Antenna, after: Antenna, phase: Phase) -> Bo
   }
 }
 
-spec fn is_link_change(field: Plan, plan: Plan, antenna: Antenna, change: Change) -> Bool {
+spec fn is_link_change(field: Field, plan: Plan, antenna: Antenna, change: Change) -> Bool {
   match change.action {
-    :drop_neighbor => are_linked(field, antenna.name, change.from)
+    :drop_neighbor => field.lists(antenna.name, change.from)
       and not are_linked(plan, antenna.name, change.from)
       and change.phase == antenna.phases[0]
       and change.to == ""
     :add_neighbor => are_linked(plan, antenna.name, change.to)
-      and not are_linked(field, antenna.name, change.to)
+      and not field.lists(antenna.name, change.to)
       and named(plan, change.to) is some(other)
       and change.phase == max(antenna.phases[0], other.phases[0])
       and change.from == ""
@@ -102,7 +108,7 @@ spec fn installs_come_first(changes: [Change]) -> Bool {
   }
 }
 
-// A table in which antennas can be looked up by name, which is how two tables are matched.
+// A plan in which antennas can be looked up by name, which is how the two tables are matched.
 type Indexed { plan: read Plan, rows: Map<Str, Row> }
 
 spec fn Indexed.is_complete(self) -> Bool {
@@ -127,7 +133,7 @@ fn Indexed.neighbor_names(self, name: Str) -> Set<Str> {
 
 // Returns the changes by phase. Within one, removals come first, and then each antenna's jobs
 // together, in the table's order.
-pub fn between(field: Plan, plan: Plan) -> List<Change> {
+pub fn between(field: Field, plan: Plan) -> List<Change> {
   claim every change: Change { result.has(change) == is_needed(field, plan, change) }
   claim result.all_distinct(change => change)
   claim every at in 1..result.size { result[at - 1].phase <= result[at].phase }
@@ -135,7 +141,7 @@ pub fn between(field: Plan, plan: Plan) -> List<Change> {
   // No job at a new antenna comes before its installation.
   claim installs_come_first(result)
 
-  (before, after) = (index(field), index(plan))
+  after = index(plan)
   var changes = List<Change>()
   for at, antenna in field.antennas {
     invariant every change: Change {
@@ -164,13 +170,13 @@ pub fn between(field: Plan, plan: Plan) -> List<Change> {
 
     invariant installs_come_first(changes)
 
-    changes += if before.rows.get(antenna.name) is some(row) {
+    changes += if field.find(antenna.name) is some(row) {
       alterations(field.antennas[row].value, antenna.value)
     } else {
       installation(antenna.value)
     }
 
-    changes += link_changes(before, after, antenna.value)
+    changes += link_changes(field, after, antenna.value)
   }
 
   prove every install in changes {
@@ -237,18 +243,17 @@ fn alterations(before: Antenna, after: Antenna) -> List<Change> {
   changes
 }
 
-// A link is set up at both of its ends, so each end gets a job.
-fn link_changes(before: Indexed, after: Indexed, antenna: Antenna) -> List<Change> {
-  proved require before.is_complete() and after.is_complete()
+// A link is set up at both of its ends, so each end that differs from the plan gets a job.
+fn link_changes(field: Field, after: Indexed, antenna: Antenna) -> List<Change> {
+  proved require after.is_complete()
   claim every change: Change {
     result.has(change)
-      == (change.antenna == antenna.name
-        and is_link_change(before.plan, after.plan, antenna, change))
+      == (change.antenna == antenna.name and is_link_change(field, after.plan, antenna, change))
   }
 
   claim result.all_distinct(change => change)
 
-  (had, wanted) = (before.neighbor_names(antenna.name), after.neighbor_names(antenna.name))
+  (had, wanted) = (field.neighbor_names(antenna.name), after.neighbor_names(antenna.name))
   var changes = List<Change>()
   for name in had {
     invariant every change: Change {
@@ -256,7 +261,7 @@ fn link_changes(before: Indexed, after: Indexed, antenna: Antenna) -> List<Chang
         == (change.antenna == antenna.name
           and change.action is :drop_neighbor
           and not _rest.has(change.from)
-          and is_link_change(before.plan, after.plan, antenna, change))
+          and is_link_change(field, after.plan, antenna, change))
     }
 
     if not wanted.has(name) {
@@ -269,7 +274,7 @@ fn link_changes(before: Indexed, after: Indexed, antenna: Antenna) -> List<Chang
       changes.has(change)
         == (change.antenna == antenna.name
           and (change.action is :drop_neighbor or not _rest.has(change.to))
-          and is_link_change(before.plan, after.plan, antenna, change))
+          and is_link_change(field, after.plan, antenna, change))
     }
 
     if had.has(name) { continue }

@@ -9,14 +9,14 @@ spec fn last_done(jobs: [Change], phase: Phase, name: Str, actions: [Action]) ->
 }
 
 // Whether an antenna lists another as its neighbor when `phase` begins.
-spec fn lists_neighbor(field: Plan, jobs: [Change], phase: Phase, name: Str, other: Str) -> Bool {
+spec fn lists_neighbor(field: Field, jobs: [Change], phase: Phase, name: Str, other: Str) -> Bool {
   latest = jobs.last_where(
     done => done.phase <= phase
       and done.antenna == name
       and (done.action is :add_neighbor and done.to == other
         or done.action is :drop_neighbor and done.from == other)
   )
-  if latest is some(done) { done.action is :add_neighbor } else { are_linked(field, name, other) }
+  if latest is some(done) { done.action is :add_neighbor } else { field.lists(name, other) }
 }
 
 // An antenna has to be ready in each of its phases, and everything has to be once all jobs are due.
@@ -25,25 +25,25 @@ spec fn must_be_ready(antenna: Antenna, phase: Phase) -> Bool {
 }
 
 // A planned antenna stands where the plan has it, and has the plan's code.
-pub proof fn antennas_are_ready_in_time(field: Plan, plan: Plan, name: Text, phase: Phase) {
+pub proof fn antennas_are_ready_in_time(field: Field, plan: Plan, name: Text, phase: Phase) {
   spec jobs = between(field, plan)
   claim if named(plan, name) is some(wanted) and must_be_ready(wanted, phase) {
     match last_done(jobs, phase, name, [:remove, :install, :move]) {
       some(done) => done.action is not :remove and done.to == position(wanted)
       none =>
-        named(field, name) is some(had) and had.east == wanted.east and had.north == wanted.north
+        in_field(field, name) is some(had) and had.east == wanted.east and had.north == wanted.north
     }
   }
 
   claim if named(plan, name) is some(wanted) and must_be_ready(wanted, phase) {
     match last_done(jobs, phase, name, [:set_code]) {
       some(done) => done.to == code(wanted)
-      none => named(field, name) is some(had) and had.code == wanted.code
+      none => in_field(field, name) is some(had) and had.code == wanted.code
     }
   }
 
   if named(plan, name) is some(wanted) {
-    if named(field, name) is some(had) {
+    if in_field(field, name) is some(had) {
       prove every change in alterations(had, wanted) { jobs.has(change) }
       prove if had.east != wanted.east or had.north != wanted.north {
         jobs.has(Change { ..job(wanted, :move), from: position(had), to: position(wanted) })
@@ -60,14 +60,14 @@ pub proof fn antennas_are_ready_in_time(field: Plan, plan: Plan, name: Text, pha
 }
 
 // An antenna is on the air in just the plan's phases, and one that the plan lacks is gone in time.
-pub proof fn just_the_plan_is_on_the_air(field: Plan, plan: Plan, name: Text, phase: Phase) {
+pub proof fn just_the_plan_is_on_the_air(field: Field, plan: Plan, name: Text, phase: Phase) {
   spec jobs = between(field, plan)
   claim if named(plan, name) is some(wanted) {
     match last_done(jobs, phase, name, [:set_phases]) {
       some(done) => done.to == phases(wanted)
       none => every begun: Phase {
         if begun <= phase {
-          wanted.phases.has(begun) == (named(field, name) is some(had) and had.phases.has(begun))
+          wanted.phases.has(begun) == (in_field(field, name) is some(had) and had.phases.has(begun))
         }
       }
     }
@@ -76,11 +76,11 @@ pub proof fn just_the_plan_is_on_the_air(field: Plan, plan: Plan, name: Text, ph
   claim if named(plan, name) is none {
     match last_done(jobs, phase, name, [:remove, :install]) {
       some(done) => done.action is :remove
-      none => not (named(field, name) is some(had) and must_be_ready(had, phase))
+      none => not (in_field(field, name) is some(had) and must_be_ready(had, phase))
     }
   }
 
-  match (named(field, name), named(plan, name)) {
+  match (in_field(field, name), named(plan, name)) {
     (none, none) => {}
     (some(had), none) => prove jobs.has(Change { ..job(had, :remove), from: position(had) })
     (none, some(wanted)) => {
@@ -114,7 +114,7 @@ spec fn first_difference(had: Antenna, wanted: Antenna, last: Phase) -> Phase? {
 
 // A planned antenna lists no neighbor that the plan doesn't give it, and lists each that operates.
 pub proof fn links_are_ready_in_time(
-  field: Plan,
+  field: Field,
   plan: Plan,
   name: Text,
   other: Text,
@@ -130,12 +130,12 @@ pub proof fn links_are_ready_in_time(
   }
 
   if named(plan, name) is some(wanted) {
-    prove if are_linked(field, name, other) and not are_linked(plan, name, other) {
+    prove if field.lists(name, other) and not are_linked(plan, name, other) {
       jobs.has(Change { ..job(wanted, :drop_neighbor), from: other })
     }
 
     prove if are_linked(plan, name, other)
-        and not are_linked(field, name, other)
+        and not field.lists(name, other)
         and named(plan, other) is some(neighbor) {
       jobs.has(Change {
         ..job(wanted, :add_neighbor),

@@ -2,6 +2,7 @@
 import file_changes { Snapshot }
 import io
 import ./changes
+import ./field { Field }
 import ./numbers
 import ./plan { Code, Plan, Pool, max_code }
 import ./sheet
@@ -14,7 +15,7 @@ const time_for_a_save = 10s
 
 // `field` is the table that the crews have now.
 pub data Project {
-  field: Plan,
+  field: Field,
   plan: Plan,
   pool: Pool,
   is_list_stale: Bool = false,
@@ -34,9 +35,12 @@ pub fn open(folder: Path) -> (Project, OnDisk) {
     fail Unusable { message: "{folder.display()} isn't a folder" }
   }
 
-  field = read_field(folder)
+  field_text = read_if_there(folder, "field.csv")
+  field = parse_field(field_text)
   saved = read_if_there(folder, "plan.csv")
-  plan = read_table("plan.csv", saved, :refuse) else field
+  plan = parse_plan("plan.csv", saved, :refuse)
+    else parse_plan("field.csv", field_text, :ignore)
+    else Plan.new()
   project = Project {
     field,
     plan,
@@ -49,18 +53,22 @@ pub fn open(folder: Path) -> (Project, OnDisk) {
   (project, [Snapshot { bytes: saved.map(text => copy text.bytes) }])
 }
 
-pub fn read_field(folder: Path) -> Plan {
-  read_table("field.csv", read_if_there(folder, "field.csv"), :ignore) else Plan.new()
+pub fn read_field(folder: Path) -> Field { parse_field(read_if_there(folder, "field.csv")) }
+
+fn parse_field(text: Text?) -> Field {
+  sheet.read_field(text else return Field.new()) catch e { fail mistake_in("field.csv", e) }
 }
 
-fn read_table(name: Str, text: Text?, other_columns: sheet.OtherColumns) -> Plan? {
-  sheet.read(try text, other_columns) catch mistake {
-    fail Unusable { message: "{name}, line {mistake.line}: {mistake.message}" }
-  }
+fn parse_plan(name: Str, text: Text?, other_columns: sheet.OtherColumns) -> Plan? {
+  sheet.read(try text, other_columns) catch e { fail mistake_in(name, e) }
+}
+
+fn mistake_in(name: Str, mistake: sheet.Mistake) -> Unusable {
+  Unusable { message: "{name}, line {mistake.line}: {mistake.message}" }
 }
 
 // It's stale if a table was changed by hand, or if a save was cut short between its two files.
-fn is_list_stale(folder: Path, field: Plan, plan: Plan) -> Bool {
+fn is_list_stale(folder: Path, field: Field, plan: Plan) -> Bool {
   list = changes.between(field, plan)
   written = io.read("{folder}/changes.csv") catch io.Error { reason: :missing, .. } {
     return not list.is_empty()
@@ -84,7 +92,7 @@ fn read_if_there(folder: Path, name: Str) -> Text? {
 }
 
 // The table that the written list starts from, and how many jobs it has.
-pub data Saved { field: Plan, jobs: Size }
+pub data Saved { field: Field, jobs: Size }
 
 // Writes plan.csv and then changes.csv. Fails with `changed`, and writes nothing, if someone
 // else has changed plan.csv.

@@ -1,6 +1,7 @@
 // Reads and writes the table as CSV.
 import csv
 import ./cells { Column, Refusal }
+import ./field { Field }
 import ./plan { Antenna, Phases, Plan, Row }
 
 pub data Mistake { line: Size, message: Text }
@@ -11,8 +12,39 @@ pub type OtherColumns = ignore | refuse
 // A row's neighbors can only be looked up once every row has been read.
 data PendingLinks { line: Size, names: Text }
 
+data Unlinked { plan: Plan, rows: Map<Text, Row>, pending: List<PendingLinks> }
+
 // A link that's listed at just one end holds in both directions.
 pub fn read(text: Str, other_columns: OtherColumns) -> Plan {
+  var table = read_antennas(text, other_columns)
+  for row, links in table.pending {
+    neighbors = cells.parse_neighbors(links.names, row, name => table.rows.get(name)) catch e {
+      fail at_line(links.line, e)
+    }
+
+    for other in neighbors { table.plan.link(row, other) }
+  }
+
+  table.plan
+}
+
+// Each antenna gets just the neighbors that its own row lists, in the table's order.
+pub fn read_field(text: Str) -> Field {
+  Unlinked { plan, rows, pending } = read_antennas(text, :ignore)
+  var field = Field.new()
+  for row, links in pending {
+    neighbors = cells.parse_neighbors(links.names, row, name => rows.get(name)) catch e {
+      fail at_line(links.line, e)
+    }
+
+    names = neighbors.sorted().map(other => copy plan.antennas[other].name)
+    field.add(plan.antennas[row].value, names)
+  }
+
+  field
+}
+
+fn read_antennas(text: Str, other_columns: OtherColumns) -> Unlinked {
   var plan = Plan.new(), rows = Map<Text, Row>(), pending = List<PendingLinks>()
   var reader = open(text, other_columns)
   while reader.next() catch e { fail malformed(e) } {
@@ -26,15 +58,7 @@ pub fn read(text: Str, other_columns: OtherColumns) -> Plan {
     pending.push(PendingLinks { line: reader.line, names: cell(reader, :neighbors) })
   }
 
-  for row, links in pending {
-    neighbors = cells.parse_neighbors(links.names, row, name => rows.get(name)) catch e {
-      fail at_line(links.line, e)
-    }
-
-    for other in neighbors { plan.link(row, other) }
-  }
-
-  plan
+  Unlinked { plan, rows, pending }
 }
 
 // Reads and checks the header.

@@ -25,8 +25,9 @@ type Desk { app: App, session: ui.Session }
 
 fn Desk.new(rows: Str = town, size: (Int, Int) = (80, 24), take pool: Pool = [1, 2, 3, 4]) -> Desk {
   plan = sheet.read(rows, :refuse) catch e { panic("{e.message}") }
+  field = sheet.read_field(sheet.write(plan)) catch e { panic("{e.message}") }
   var desk = Desk {
-    app: App.new(Project { field: plan, plan, pool }),
+    app: App.new(Project { field, plan, pool }),
     session: ui.Session.new(size, theme),
   }
 
@@ -388,7 +389,7 @@ test "no keys lose the selection, spoil the counts or get past undo" (choices: L
   }
 
   for _ in choices { desk.app.undo() }
-  expect desk.app.current.plan == desk.app.field.value
+  expect desk.app.current.plan == sheet.read(town, :refuse)
 }
 
 test "a screen of any size can be drawn" (columns: u8, rows: u8) {

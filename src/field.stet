@@ -1,0 +1,49 @@
+// The table that the crews have now. Unlike a plan's links, each antenna's neighbors are its own
+// affair: one that it lists needn't list it back.
+import ./plan { Antenna, Row }
+
+pub type Field {
+  pub readonly antennas: List<Frozen<Antenna>> = [],
+  // The names that each row lists.
+  neighbors: List<List<Text>> = [],
+  rows: Map<Text, Row> = Map(),
+}
+  claim @neighbors.size == @antennas.size
+  // `rows` finds each antenna by its name, so no two have one name.
+  claim every name, row in @rows { row < @antennas.size and @antennas[row].name == name }
+  claim every row, antenna in @antennas { @rows.get(antenna.name) == row }
+
+pub fn Field.new() -> Field { Field {} }
+
+pub fn Field.find(self, name: Str) -> Row? {
+  claim if result is some(row) { row < @antennas.size }
+  claim every row, antenna in @antennas { (result == row) == (antenna.name == name) }
+
+  @rows.get(name)
+}
+
+// Whether the antenna's own row lists the other.
+pub spec fn Field.lists(self, name: Str, other: Text) -> Bool {
+  @find(name) is some(row) and @neighbors[row].has(other)
+}
+
+pub fn Field.neighbor_names(self, name: Str) -> Set<Str> {
+  claim every other: Text { result.has(other) == @lists(name, other) }
+
+  row = @find(name) else return Set()
+  Set.of(@neighbors[row].map(other => other[..]))
+}
+
+// Adds a last row, and changes no other.
+pub fn Field.add(edit self, take antenna: Antenna, take neighbors: List<Text>) {
+  require @find(antenna.name) is none
+  claim @antennas == old @antennas + [Frozen.of(antenna)]
+  claim every name: Text, other: Text {
+    @lists(name, other)
+      == if name == antenna.name { neighbors.has(other) } else { (old self).lists(name, other) }
+  }
+
+  @rows[antenna.name] = @antennas.size
+  @antennas.push(Frozen.of(antenna))
+  @neighbors.push(neighbors)
+}
