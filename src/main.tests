@@ -336,3 +336,37 @@ test "a link that the field has at one end is only dropped there" with scenarios
     expect read_file("town/changes.csv") == "{no_jobs}1,A,drop neighbor,B,\n"
   })
 }
+
+// The crews have removed A, and B has yet to drop it.
+const halfway = "B,100,0,2,2,A\n"
+
+test "field.csv may be replaced halfway through a list" with scenarios {
+  in_town(() => {
+    var program = start_on("A,0,0,1,1 2,B\nB,100,0,2,2,A\n")
+    press(program, "xs", "Saved, with 2 jobs")
+    expect read_file("town/changes.csv") == "{no_jobs}1,A,remove,E 0 N 0,\n2,B,drop neighbor,A,\n"
+
+    if each(true, false) {
+      program.type_text("q")
+      expect program.wait_for_exit(5s) == 0
+      program = start_on(halfway)
+    } else {
+      write_file("town/field.csv", "{header}{halfway}")
+    }
+
+    press(program, "c", "Change list: 1 job")
+    expect screen(program).contains("B: drop neighbor A")
+    press(program, "\x1bs", "Saved, with 1 job")
+    expect read_file("town/changes.csv") == "{no_jobs}2,B,drop neighbor,A,\n"
+  })
+}
+
+test "a plan can't start from a field.csv that names a missing antenna" with scenarios {
+  in_town(() => {
+    write_file("town/field.csv", "{header}{halfway}")
+    expect run_command("town") == CommandResult {
+      exit_code: 1,
+      stderr: "codeplan: field.csv, line 2: There's no antenna called A.\n",
+    }
+  })
+}
