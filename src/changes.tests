@@ -152,13 +152,13 @@ test "crews who follow the list have the plan on the air in each phase" (
   expect_plan_in_time(masts_of(field), changes, plan, rollout)
 }
 
-// Each antenna lists the names in its own `links`, whether or not they list it back.
+// Each antenna lists the names in its own `links`, whether or not they list it back or exist.
 fn untidy_masts(drawn: DrawnPlan, rollout: Rollout) -> Map<Text, Mast> {
   var masts = masts_of(build(drawn, rollout))
   for row, antenna in drawn {
     edit listed = masts[name_of(row)].neighbors
     listed = Set()
-    for other in 0..drawn.size {
+    for other in 0..8 {
       if other != row and ((antenna.links >> other) & 1) == 1 { listed.add(name_of(other)) }
     }
   }
@@ -192,4 +192,21 @@ test "crews end up with the plan, whatever the field's antennas list" (
   var plan = build(second, rollout)
   plan.remove(Int(removed) % plan.size())
   expect_plan_in_time(masts, jobs_for(masts, plan), plan, rollout)
+}
+
+test "after each phase, the list has just the jobs that are left" (
+  first: DrawnPlan,
+  second: DrawnPlan,
+  removed: u8,
+  rollout: Rollout,
+) {
+  var masts = each(masts_of(build(first, rollout)), untidy_masts(first, rollout))
+  var plan = build(second, rollout)
+  plan.remove(Int(removed) % plan.size())
+  changes = jobs_for(masts, plan)
+  for phase in phases_of(rollout) {
+    for change in changes.filter(change => change.phase == phase) { carry_out(edit masts, change) }
+    (left, listed) = (changes.filter(change => change.phase > phase), jobs_for(masts, plan))
+    expect listed.size == left.size and Set.of(listed) == Set.of(left)
+  }
 }
