@@ -1,9 +1,7 @@
 # Notes
 
 ## Open questions
-- **Will field.csv be replaced halfway through a list?** Here it's only meant to be once the jobs
-  are done. A link's two ends can be dropped in different phases, so a table from in between may
-  name an antenna that's gone, and is refused.
+None.
 
 ## Rules that must always hold
 1. Every clash is shown, in each phase in which it happens, and in no other.
@@ -11,8 +9,11 @@
 3. Every free code of the pool is offered, the farthest reuse first. If none is free, I'm told so.
 4. If A is a neighbor of B, then B is a neighbor of A.
 5. Crews who carry out the change list end up with just my plan, in time for each phase, with each
-   link at both ends, even from a field whose links are one-sided.
+   link at both ends, even from a field whose links are one-sided or name antennas that are gone.
 6. My work isn't lost unless I say so, and saving it doesn't overwrite someone else's.
+7. If the crews do all the jobs due up to some phase, and I put the result in field.csv, the program
+   opens. With my saved plan unchanged, the next list has just the jobs that were left, each due
+   when it was.
 
 ## Other rules
 - A reuse distance is a straight line, rounded down. Codes that tie are listed from the lowest.
@@ -34,6 +35,8 @@
 - A link that a file lists at one end holds at both in the plan, also one that starts as a copy of
   field.csv. An antenna's neighbor jobs are just the differences between what its own row of
   field.csv lists and what the plan gives it.
+- A listed name that has no row in field.csv counts like any other, and is dropped after those that
+  have one. It's only refused when the program starts without plan.csv, or if it can't be a name.
 - A job is due before the antenna's first phase. A change of phases is due before the first that
   differs, and a new neighbor before the later of the two first phases.
 - field.csv may have other columns, if no two have one name. plan.csv may not, since saving would

@@ -82,16 +82,20 @@ pub fn name_taken(name: Str) -> Refusal {
   Refusal { message: "There's already an antenna called {name}." }
 }
 
-// A name has to be usable in a list of neighbors.
 pub fn parse_name(typed: Str) -> Text {
   name = unicode.trim(typed)
-  is_one_word = name.find_in(numbers.separators) is none
-    and name.char_list().all(char => unicode.is_printable(char) and not char.is_space())
-  if name.is_empty() or not is_one_word {
+  if not is_name(name) {
     fail Refusal { message: "A name is one word, with no commas or semicolons." }
   }
 
   name
+}
+
+// A name has to be usable in a list of neighbors.
+fn is_name(text: Str) -> Bool {
+  not text.is_empty()
+    and text.find_in(numbers.separators) is none
+    and text.char_list().all(char => unicode.is_printable(char) and not char.is_space())
 }
 
 pub fn parse_meters(typed: Str) -> Meters {
@@ -119,11 +123,28 @@ pub fn parse_phases(typed: Str) -> Phases {
 // `find` gives the row that has a name.
 pub fn parse_neighbors(typed: Str, row: Row, find: fn(Str) -> Row?) -> List<Row> {
   numbers.items(typed).map(name => {
-    other = find(name) else fail Refusal { message: "There's no antenna called {name}." }
-    if other == row {
-      fail Refusal { message: "An antenna can't be its own neighbor." }
-    }
-
+    other = find(name) else fail no_such_antenna(name)
+    if other == row { fail own_neighbor() }
     other
   })
 }
+
+// Reads the neighbors that an antenna of the field lists, which may include ones that are gone.
+// Returns them in the table's order, and then those that have no row.
+pub fn parse_listed(typed: Str, row: Row, find: fn(Str) -> Row?) -> List<Text> {
+  var listed = numbers.items(typed).map(name => {
+    other = find(name)
+    if other is none and not is_name(name) { fail no_such_antenna(name) }
+    if other == row { fail own_neighbor() }
+    (other else Int.max_value(), name)
+  })
+
+  listed.sort_by(((place, _)) => place)
+  listed.map(((_, name)) => copy name)
+}
+
+fn no_such_antenna(name: Str) -> Refusal {
+  Refusal { message: "There's no antenna called {name}." }
+}
+
+fn own_neighbor() -> Refusal { Refusal { message: "An antenna can't be its own neighbor." } }

@@ -37,9 +37,15 @@ test "the order of rows and of neighbors is no change" {
 }
 
 test "neighbors are dropped in the order of the field's rows, each once" {
-  field = sheet.read_field("{header}A,0,0,1,1,B C B\nC,0,0,3,1,\nB,0,0,2,1,\n")
+  field = sheet.read_field("{header}A,0,0,1,1,Gone B C B Gone\nC,0,0,3,1,\nB,0,0,2,1,\n")
   plan = table_of("A,0,0,1,1,\nB,0,0,2,1,\nC,0,0,3,1,\n")
-  expect between(field, plan).map(change => change.from[..]) == ["C", "B"]
+  expect between(field, plan).map(change => change.from[..]) == ["C", "B", "Gone"]
+}
+
+test "a neighbor that's listed before it's installed needn't be added again" {
+  field = sheet.read_field("{header}A,0,0,1,1,New\n")
+  changes = between(field, table_of("A,0,0,1,1,New\nNew,0,0,2,2,\n"))
+  expect changes.map(change => change.antenna[..]) == ["New", "New", "New", "New"]
 }
 
 test "a change of phases is due before the first that differs, however late" {

@@ -1,5 +1,5 @@
-// The table that the crews have now. Unlike a plan's links, each antenna's neighbors are its own
-// affair: one that it lists needn't list it back.
+// The table that the crews have now, which may be from halfway through a change list. So unlike in
+// a plan, a neighbor that an antenna lists needn't list it back, or have a row at all.
 import ./plan { Antenna, Row }
 
 pub type Field {

@@ -36,11 +36,12 @@ pub fn open(folder: Path) -> (Project, OnDisk) {
   }
 
   field_text = read_if_there(folder, "field.csv")
-  field = parse_field(field_text)
   saved = read_if_there(folder, "plan.csv")
-  plan = parse_plan("plan.csv", saved, :refuse)
-    else parse_plan("field.csv", field_text, :ignore)
-    else Plan.new()
+
+  // To become the plan, field.csv has to pass as one, or a misspelled neighbor could hide a clash.
+  copied = if saved is none { parse_plan("field.csv", field_text, :ignore) } else { none }
+  field = parse_field(field_text)
+  plan = parse_plan("plan.csv", saved, :refuse) else copied else Plan.new()
   project = Project {
     field,
     plan,

@@ -52,6 +52,24 @@ test "a mistake names its file" {
   expect open("town") fails Unusable { message: "plan.csv, line 2: There's no antenna called B." }
 }
 
+test "field.csv may name an antenna that's gone, but no other mistake gets by" {
+  put("plan.csv", "{header}A,0,0,1,1,\n")
+  (rows, mistake) = each(
+    ("A,0,0,1,1,Gone A\n", "line 2: An antenna can't be its own neighbor."),
+    ("A,0,0,1,1,Gone\nA,0,0,1,1,\n", "line 3: There's already an antenna called A."),
+    ("A,0,0,1,1,B\u{a0}C\n", "line 2: There's no antenna called B\u{a0}C."),
+  )
+  put("field.csv", "{header}{rows}")
+  expect open("town") fails Unusable { message: "field.csv, {mistake}" }
+}
+
+test "without plan.csv, a missing antenna is a mistake like any other in field.csv" {
+  put("field.csv", "{header}A,0,0,1,1,Gone\nB,0,0,2,1,B\n")
+  expect open("town") fails Unusable {
+    message: "field.csv, line 2: There's no antenna called Gone.",
+  }
+}
+
 fn recoded(project: Project) -> Plan { project.plan.with_code(0, 2) }
 
 test "saving writes the plan and the change list, and leaves the field's table" {

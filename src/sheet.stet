@@ -28,16 +28,15 @@ pub fn read(text: Str, other_columns: OtherColumns) -> Plan {
   table.plan
 }
 
-// Each antenna gets just the neighbors that its own row lists, in the table's order.
+// Each antenna gets just the neighbors that its own row lists.
 pub fn read_field(text: Str) -> Field {
   Unlinked { plan, rows, pending } = read_antennas(text, :ignore)
   var field = Field.new()
   for row, links in pending {
-    neighbors = cells.parse_neighbors(links.names, row, name => rows.get(name)) catch e {
+    names = cells.parse_listed(links.names, row, name => rows.get(name)) catch e {
       fail at_line(links.line, e)
     }
 
-    names = neighbors.sorted().map(other => copy plan.antennas[other].name)
     field.add(plan.antennas[row].value, names)
   }
 
