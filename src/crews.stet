@@ -42,21 +42,7 @@ pub proof fn antennas_are_ready_in_time(field: Field, plan: Plan, name: Text, ph
     }
   }
 
-  if named(plan, name) is some(wanted) {
-    if in_field(field, name) is some(had) {
-      prove every change in alterations(had, wanted) { jobs.has(change) }
-      prove if had.east != wanted.east or had.north != wanted.north {
-        jobs.has(Change { ..job(wanted, :move), from: position(had), to: position(wanted) })
-      }
-
-      prove if had.code != wanted.code {
-        jobs.has(Change { ..job(wanted, :set_code), from: code(had), to: code(wanted) })
-      }
-    } else {
-      prove jobs.has(Change { ..job(wanted, :install), to: position(wanted) })
-      prove jobs.has(Change { ..job(wanted, :set_code), to: code(wanted) })
-    }
-  }
+  jobs_done(field, plan, phase, name)
 }
 
 // An antenna is on the air in just the plan's phases, and one that the plan lacks is gone in time.
@@ -80,23 +66,7 @@ pub proof fn just_the_plan_is_on_the_air(field: Field, plan: Plan, name: Text, p
     }
   }
 
-  match (in_field(field, name), named(plan, name)) {
-    (none, none) => {}
-    (some(had), none) => prove jobs.has(Change { ..job(had, :remove), from: position(had) })
-    (none, some(wanted)) => {
-      prove jobs.has(Change { ..job(wanted, :set_phases), to: phases(wanted) })
-    }
-    (some(had), some(wanted)) => {
-      prove if first_difference(had, wanted, phase) is some(first) {
-        jobs.has(Change {
-          ..job(wanted, :set_phases),
-          phase: first,
-          from: phases(had),
-          to: phases(wanted),
-        })
-      }
-    }
-  }
+  jobs_done(field, plan, phase, name)
 }
 
 // The first phase, up to `last`, in which just one of the two operates.
@@ -127,6 +97,132 @@ pub proof fn links_are_ready_in_time(
     } else if named(plan, other) is some(neighbor) and must_be_ready(neighbor, phase) {
       lists_neighbor(field, jobs, phase, name, other)
     }
+  }
+
+  links_listed(field, plan, phase, name, other)
+}
+
+// Whether `now` has the antenna as the crews have left it when `phase` begins. Each part of it is
+// the plan's once its job is done, as shown above, and until then it's the field's.
+spec fn is_as_left(
+  field: Field,
+  plan: Plan,
+  jobs: [Change],
+  phase: Phase,
+  now: Field,
+  name: Str,
+) -> Bool {
+  (had, wanted) = (in_field(field, name), named(plan, name))
+  placed = if is_done(jobs, phase, name, [:remove, :install, :move]) { wanted } else { had }
+  coded = if is_done(jobs, phase, name, [:set_code]) { wanted } else { had }
+  timed = if is_done(jobs, phase, name, [:set_phases]) { wanted } else { had }
+  match in_field(now, name) {
+    none => placed is none
+    some(antenna) => antenna.east == placed?.east
+      and antenna.north == placed?.north
+      and coded is some(a)
+      and antenna.code == a.code
+      and timed is some(b)
+      and antenna.phases == b.phases
+      and every other: Text {
+        now.lists(name, other) == lists_neighbor(field, jobs, phase, name, other)
+      }
+  }
+}
+
+spec fn is_done(jobs: [Change], phase: Phase, name: Str, actions: [Action]) -> Bool {
+  last_done(jobs, phase, name, actions) is not none
+}
+
+// From the table that the crews have after some phase's jobs, the list has just those that were
+// left, each due when it was.
+pub proof fn just_the_rest_is_listed(
+  field: Field,
+  plan: Plan,
+  phase: Phase,
+  now: Field,
+  change: Change,
+) {
+  spec jobs = between(field, plan)
+  claim if is_as_left(field, plan, jobs, phase, now, change.antenna) {
+    between(now, plan).has(change) == (jobs.has(change) and change.phase > phase)
+  }
+
+  name = change.antenna
+  jobs_done(field, plan, phase, name)
+  links_listed(field, plan, phase, name, change.from)
+  links_listed(field, plan, phase, name, change.to)
+  prove if is_as_left(field, plan, jobs, phase, now, name) {
+    is_needed(now, plan, change) == (is_needed(field, plan, change) and change.phase > phase)
+  } by {
+    cases change.action
+  }
+}
+
+// Which of an antenna's jobs are done when `phase` begins, apart from those for its neighbors.
+proof fn jobs_done(field: Field, plan: Plan, phase: Phase, name: Text) {
+  spec jobs = between(field, plan)
+  spec tables = (in_field(field, name), named(plan, name))
+  claim is_done(jobs, phase, name, [:remove, :install, :move]) == match tables {
+    (none, none) => false
+    (some(only), none) | (none, some(only)) => only.phases[0] <= phase
+    (some(had), some(wanted)) =>
+      (had.east != wanted.east or had.north != wanted.north) and wanted.phases[0] <= phase
+  }
+
+  claim is_done(jobs, phase, name, [:set_code]) == match tables {
+    (_, none) => false
+    (none, some(wanted)) => wanted.phases[0] <= phase
+    (some(had), some(wanted)) => had.code != wanted.code and wanted.phases[0] <= phase
+  }
+
+  claim is_done(jobs, phase, name, [:set_phases]) == match tables {
+    (_, none) => false
+    (none, some(wanted)) => wanted.phases[0] <= phase
+    (some(had), some(wanted)) => first_difference(had, wanted, phase) is not none
+  }
+
+  match tables {
+    (none, none) => {}
+    (some(had), none) => prove jobs.has(Change { ..job(had, :remove), from: position(had) })
+    (none, some(wanted)) => {
+      prove jobs.has(Change { ..job(wanted, :install), to: position(wanted) })
+      prove jobs.has(Change { ..job(wanted, :set_code), to: code(wanted) })
+      prove jobs.has(Change { ..job(wanted, :set_phases), to: phases(wanted) })
+    }
+    (some(had), some(wanted)) => {
+      prove if had.east != wanted.east or had.north != wanted.north {
+        jobs.has(Change { ..job(wanted, :move), from: position(had), to: position(wanted) })
+      }
+
+      prove if had.code != wanted.code {
+        jobs.has(Change { ..job(wanted, :set_code), from: code(had), to: code(wanted) })
+      }
+
+      prove if first_difference(had, wanted, phase) is some(first) {
+        jobs.has(Change {
+          ..job(wanted, :set_phases),
+          phase: first,
+          from: phases(had),
+          to: phases(wanted),
+        })
+      }
+    }
+  }
+}
+
+// Whether a planned antenna lists another when `phase` begins.
+proof fn links_listed(field: Field, plan: Plan, phase: Phase, name: Text, other: Text) {
+  spec jobs = between(field, plan)
+  claim if named(plan, name) is some(wanted) {
+    lists_neighbor(field, jobs, phase, name, other)
+      == if are_linked(plan, name, other) {
+        field.lists(name, other)
+          or named(plan, other) is some(neighbor)
+            and max(wanted.phases[0], neighbor.phases[0]) <= phase
+      } else {
+        field.lists(name, other) and wanted.phases[0] > phase
+      }
   }
 
   if named(plan, name) is some(wanted) {
