@@ -316,17 +316,28 @@ pub fn App.is_saved(self) -> Bool {
 pub fn App.saved(edit self, take saved: Saved) {
   claim @is_saved() and @current.plan == old @current.plan
 
+  // Removals don't go out unnoticed.
+  claim saved.removed.is_empty() or @notice is some(:warning(_))
+
   @saved_number = @current.number
   @saved_plan = proof_only(@current.plan)
   message = "Saved, with {saved.jobs.with_noun("job", "jobs")} in changes.csv."
   var warnings = List<Text>()
   if @set_field(saved.field) { warnings.push("field.csv has changed.") }
+  if not saved.removed.is_empty() { warnings.push(removal_warning(saved.removed)) }
   if @loose_ends() is some(warning) { warnings.push(warning) }
   @notice = if warnings.is_empty() {
     :info(message)
   } else {
     :warning("{message} {warnings.join(" ")}")
   }
+}
+
+fn removal_warning(removed: [Text]) -> Text {
+  named = removed.first_items(3)
+  rest = removed.size - named.size
+  more = if rest > 0 { " and {rest.with_commas()} more" } else { "" }
+  "The list removes {removed.size.with_noun("antenna")}: {named.join(", ")}{more}."
 }
 
 pub fn App.not_saved(edit self, reason: Str) {

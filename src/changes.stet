@@ -295,6 +295,25 @@ fn code(antenna: Antenna) -> Text {
 
 fn phases(antenna: Antenna) -> Text { sheet.phases_text(antenna.phases) }
 
+// The names of the antennas that the crews are to take down.
+pub fn removed(changes: [Change]) -> List<Text> {
+  claim every name: Text {
+    result.has(name)
+      == any change in changes { change.action is :remove and change.antenna == name }
+  }
+
+  changes.filter(change => change.action is :remove).map(change => copy change.antenna)
+}
+
+pub proof fn removes_what_the_plan_lacks(field: Field, plan: Plan, name: Text) {
+  spec jobs = between(field, plan)
+  claim removed(jobs).has(name) == (field.find(name) is not none and plan.find(name) is none)
+
+  prove if in_field(field, name) is some(had) and plan.find(name) is none {
+    jobs.has(Change { ..job(had, :remove), from: position(had) })
+  }
+}
+
 pub fn to_csv(changes: [Change]) -> Text {
   var out = csv.Writer.for_people(',', line_ending: :lf)
   out.write_row(["before_phase", "antenna", "action", "from", "to"])

@@ -92,8 +92,9 @@ fn read_if_there(folder: Path, name: Str) -> Text? {
   io.read_text("{folder}/{name}") catch io.Error { reason: :missing, .. } { return none }
 }
 
-// The table that the written list starts from, and how many jobs it has.
-pub data Saved { field: Field, jobs: Size }
+// The table that the written list starts from, how many jobs it has, and the antennas that it
+// removes, in its order.
+pub data Saved { field: Field, jobs: Size, removed: List<Text> }
 
 // Writes plan.csv and then changes.csv. Fails with `changed`, and writes nothing, if someone
 // else has changed plan.csv.
@@ -114,6 +115,15 @@ pub fn save(folder: Path, edit on_disk: Frozen<OnDisk>, plan: Plan) -> Saved {
     any read_field(_) returned now { written == changes.to_csv(changes.between(now, plan)).bytes }
   }
 
+  // It reports just the antennas that the crews have now and the plan lacks.
+  claim if succeeds {
+    any read_field(_) returned now {
+      every name: Text {
+        result.removed.has(name) == (now.find(name) is not none and plan.find(name) is none)
+      }
+    }
+  }
+
   _turn = take_turn(folder)
   check_apart(folder, "plan.csv", ["field.csv", "pool.txt"])
   bytes = sheet.write(plan).into_bytes()
@@ -129,7 +139,14 @@ pub fn save(folder: Path, edit on_disk: Frozen<OnDisk>, plan: Plan) -> Saved {
   list = changes.between(field, plan)
   check_apart(folder, "changes.csv", ["field.csv", "pool.txt", "plan.csv"])
   io.save("{folder}/changes.csv", changes.to_csv(list))
-  Saved { field, jobs: list.size }
+  removed = changes.removed(list)
+  prove every name: Text {
+    removed.has(name) == (field.find(name) is not none and plan.find(name) is none)
+  } by {
+    changes.removes_what_the_plan_lacks(field, plan, name)
+  }
+
+  Saved { field, jobs: list.size, removed }
 }
 
 // Planners take turns, so that the two files are from one save. Some disks have no locks.

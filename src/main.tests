@@ -370,3 +370,50 @@ test "a plan can't start from a field.csv that names a missing antenna" with sce
     }
   })
 }
+
+// The screen's text as one line, since a long notice wraps.
+fn unwrapped(program: HostProcess) -> Text { screen(program).words().list().join(" ") }
+
+test "each save warns of an antenna that someone else put up" with scenarios {
+  in_town(() => {
+    write_file("town/plan.csv", "{header}A,0,0,1,1,\n")
+    program = start_on("A,0,0,1,1,N\nN,50,50,7,1,A\n")
+    for _ in 0..2 {
+      press(program, "u", "nothing to undo")  // This replaces the last notice.
+      press(program, "s", "Saved")
+      expect shows_row(program, "Saved, with 2 jobs in changes.csv. The list removes 1 antenna: N.")
+    }
+  })
+}
+
+test "a save on the way out names three removals, and counts the rest" with scenarios {
+  in_town(() => {
+    program = start_on("A,0,0,1,2,\nB,0,0,2,1,\nC,0,0,3,1,\nD,0,0,4,1,\nE,0,0,5,1,\n")
+    program.type_text("xxxx\x7f\rqs")
+    expect program.wait_for_exit(5s) == 0
+    expect program.terminal_output()
+      .trim_end()
+      .ends_with(
+        "Saved, with 5 jobs in changes.csv. The list removes 4 antennas: B, C, D and 1 more. 1 antenna has no code."
+      )
+    expect screen(program).starts_with("Saved")
+  })
+}
+
+test "removals come after a change of field.csv, and before the other warnings" with scenarios {
+  in_town(() => {
+    program = start()
+    (count, removals) = each(
+      (0, ""),
+      (2, " The list removes 2 antennas: N0, N1."),
+      (3, " The list removes 3 antennas: N0, N1, N2."),
+      (5, " The list removes 5 antennas: N0, N1, N2 and 2 more."),
+    )
+    others = List.filled_by(count, at => "N{at},0,0,,1,\n").join("")
+    write_file("town/field.csv", "{field_with(7)}{others}")
+    press(program, "aQuay\rs", "Saved")
+    expect unwrapped(program).contains(
+      "changes.csv. field.csv has changed.{removals} Clashes remain in phase 1. 1 antenna has no code."
+    )
+  })
+}

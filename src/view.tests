@@ -39,7 +39,7 @@ fn Desk.frame(edit self) -> tui.Frame {
   @session.render((edit provider) => with ui.View = edit provider {
     show(
       edit @app,
-      (edit app) => app.saved(Saved { field: app.field.value, jobs: 0 }),
+      (edit app) => app.saved(Saved { field: app.field.value, jobs: 0, removed: [] }),
       (edit _) => true,
     )
   })
