@@ -417,3 +417,20 @@ test "removals come after a change of field.csv, and before the other warnings" 
     )
   })
 }
+
+test "renaming fails while field.csv has a mistake" with scenarios {
+  in_town(() => {
+    program = start_on("A,0,0,1,1,\n")
+    press(program, "aN\r", "Clashes of N")
+    write_file("town/field.csv", "{header}A,0,0,x,1,\nN,0,0,2,1,\n")
+    press(
+      program,
+      "{"\x1b[D".repeat(3)}\x7fM\r",
+      "field.csv, line 2: A code is a whole number from 0 to 65535.",
+    )
+
+    // The panels show the name as typed until the prompt is closed.
+    press(program, "\x1b", "q quit")
+    expect shows_row(program, "N 0 0 - 1 -") and not shows_row(program, "M 0 0 - 1 -")
+  })
+}
