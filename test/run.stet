@@ -96,6 +96,22 @@ fn use_each_command(terminal: net.Conn, edit screen: tui.Pane) {
   }
 }
 
+// The crews have taken down a corner antenna that its 8 neighbors still list, and put up another.
+fn follow_the_field(terminal: net.Conn, edit screen: tui.Pane) {
+  press(terminal, edit screen, "", "Clashes of S0-0")
+  press(terminal, edit screen, "x", "Removed S0-0")
+  io.save("field.csv", io.read_text("field.csv").replace("\nS0-0,", "\nStray,"))
+  press(
+    terminal,
+    edit screen,
+    "s",
+    "9 jobs in changes.csv. field.csv has changed. The list removes",
+  )
+  if io.read_text("changes.csv").count("drop neighbor,S0-0,") != 8 {
+    panic("the change list is wrong")
+  }
+}
+
 // Every antenna still has the placeholder 0, in every phase, so this is the most that can clash.
 fn start_planning(terminal: net.Conn, edit screen: tui.Pane) {
   press(terminal, edit screen, "", "Clashes of S0-0")
@@ -106,5 +122,6 @@ fn start_planning(terminal: net.Conn, edit screen: tui.Pane) {
 
 fn main() {
   with_table(network(nearly_planned), use_each_command)
+  with_table(network(nearly_planned), follow_the_field)
   with_table(network((_, _) => "0,1-99"), start_planning)
 }
