@@ -154,8 +154,6 @@ pub proof fn just_the_rest_is_listed(
   links_listed(field, plan, phase, name, change.to)
   prove if is_as_left(field, plan, jobs, phase, now, name) {
     is_needed(now, plan, change) == (is_needed(field, plan, change) and change.phase > phase)
-  } by {
-    cases change.action
   }
 }
 
