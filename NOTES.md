@@ -7,7 +7,7 @@ None.
 1. Every clash is shown, in each phase in which it happens, and in no other.
 2. A suggested code causes no direct or shared-neighbor clash in any phase.
 3. Every free code of the pool is offered, the farthest reuse first. If none is free, I'm told so.
-4. If A is a neighbor of B, then B is a neighbor of A.
+4. In my plan, if A is a neighbor of B, then B is a neighbor of A.
 5. Crews who carry out the change list end up with just my plan, in time for each phase, with each
    link at both ends, even from a field whose links are one-sided or name antennas that are gone.
 6. My work isn't lost unless I say so, and saving it doesn't overwrite someone else's.
