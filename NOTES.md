@@ -1,7 +1,11 @@
 # Notes
 
 ## Open questions
-None.
+1. Should work that's set aside keep its own base? For now an unsaved-N.csv that's renamed plan.csv
+   counts as an edit by hand, against the base of the last save. If that save took in changes that
+   the renamed plan lacks, the list undoes them, and there's no warning of changes by others.
+2. Is a link a conflict if the base lacks one of its antennas? The ticket only says that of values.
+   For now, if others and I both added N, a link that only they gave it is taken in.
 
 ## Rules that must always hold
 1. Every clash is shown, in each phase in which it happens, and in no other.
@@ -14,6 +18,11 @@ None.
 7. If the crews do all the jobs due up to some phase, and I put the result in field.csv, the program
    opens. With my saved plan unchanged, the next list has just the jobs that were left, each due
    when it was.
+8. Taking changes in keeps every edit of mine, except a link to an antenna that comes or goes, and
+   leaves no change by others.
+9. If the crews do the list from the base up to any phase, and nobody else touches the field,
+   there's no change by others.
+10. A save that fails or is cut short never makes others' changes look like my edits.
 
 ## Other rules
 - A reuse distance is a straight line, rounded down. Codes that tie are listed from the lowest.
@@ -31,7 +40,27 @@ None.
 - A new antenna starts with the selected one's position and phases, and no code or neighbors.
 - Undo goes back to the start of the sitting.
 - The list is measured from field.csv, so it lasts from one sitting to the next.
-- The plan doesn't take in what others change in field.csv. The list has the crews undo it.
+- The base is the field.csv that my plan was made from. Where none is kept, it's field.csv as it is
+  at the start. Whatever differs between it and my plan is my edit, even one made by hand.
+- field.csv becomes the base if it has no changes by others at the start or at a save, and when I
+  take its changes in. Only a save keeps the base for later sittings.
+- Each of these is one change by others:
+  - An antenna that only field.csv has. It's added at the table's end, in field.csv's order, with
+    its links to those that my plan ends up with.
+  - An antenna that the base and my plan have, and field.csv lacks. It's removed, with its links.
+  - A position, code or phases of an antenna that field.csv and my plan both have, where the field's
+    is neither the base's nor mine. It's taken, even a code outside the pool.
+  - Likewise, a link added or dropped between two such antennas. A table has a link if either end
+    lists the other.
+- It's a conflict instead if I changed that value too, or the base lacks its antenna. So is an
+  antenna that one side removed while the other changed any of its values. Mine stays, an antenna
+  with its links, and the list undoes theirs.
+- Nothing is taken in without `m`, which lists the conflicts first. Enter takes all in, from the
+  field.csv that was shown, as one unsaved edit, even if all are conflicts. It gives both counts,
+  and then a save's warnings about clashes and missing codes. The selected antenna stays selected.
+- Undoing that edit brings back the base from before it. Undoing any other leaves the base alone.
+- While there are changes by others, the start and each save give their count, conflicts included.
+  This follows any "field.csv has changed.", and comes before the other warnings.
 - A link that a file lists at one end holds at both in the plan, also one that starts as a copy of
   field.csv. An antenna's neighbor jobs are just the differences between what its own row of
   field.csv lists and what the plan gives it.
@@ -42,15 +71,17 @@ None.
 - field.csv may have other columns, if no two have one name. plan.csv may not, since saving would
   drop them.
 - A file with a mistake isn't opened: the program says where it is, and exits with 1.
-- field.csv is read again for each save, `c` and renaming, and the program says if it has changed.
-  If it has a mistake then, they fail, though a save still writes plan.csv. pool.txt is only read at
-  the start.
-- A save is refused if a link makes plan.csv or changes.csv the same file as another of the four.
+- field.csv is read again for each save, `c`, `m` and renaming, and the program says if it has
+  changed. An `m` with nothing to list leaves that to the next of them. If field.csv has a mistake,
+  they fail, though a save still writes plan.csv and the base. pool.txt is only read at the start.
+- A save is refused if a link makes plan.csv, base.csv or changes.csv the same file as another of
+  the five.
 - Planners' saves take turns, on one machine and a disk with locks. One fails after a wait of 10 s.
 - Each save whose list removes antennas warns of it. It names up to three, in the list's order, and
-  counts the rest. This follows any "field.csv has changed.", and comes before the warnings about
-  clashes and missing codes.
+  counts the rest. This follows the warnings about field.csv, and comes before those about clashes
+  and missing codes.
 - The warnings of a save on the way out are printed once the screen has closed.
 - After a save fails, the plan counts as unsaved until one works, even if the edits are undone.
 - If changes.csv doesn't match the two tables, the program says so when it starts.
 - If unsaved work can't be set aside when the program is stopped, it's printed.
+- The top line hides no phase's count while all fit. Otherwise it starts three before the chosen one.
