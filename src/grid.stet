@@ -26,18 +26,25 @@ const headings = [
 const earlier_phases = 3
 
 pub fn phase_line(app: App) {
-  counts = app.current.counts
-  chosen = counts.find_where(((phase, _)) => app.phase == phase) else 0
-  skipped = max(chosen - earlier_phases, 0)
+  chosen = app.current.counts.find_where(((phase, _)) => app.phase == phase) else 0
+  ui.with_size(height: :fixed(1), (columns, _) => {
+    // The last count fits even if the space after it doesn't.
+    does_fit = phase_runs(app, 0).sum(run => run.text.size) - 1 <= columns
+    skipped = if does_fit { 0 } else { max(chosen - earlier_phases, 0) }
+    ui.styled_text(phase_runs(app, skipped), wraps: false)
+  })
+}
+
+fn phase_runs(app: App, skipped: Size) -> List<Run> {
   var runs = List<Run>()
   runs.push(Run { text: " Clashes by phase " })
   if skipped > 0 { runs.push(Run { text: "…" }) }
-  for (phase, count) in counts[skipped..] {
+  for (phase, count) in app.current.counts[skipped..] {
     style = Style { ..if count == 0 { good } else { bad }, reverse: app.phase == phase }
     runs.push(Run { text: " {phase}: {count_text(count)} ", style })
   }
 
-  ui.styled_text(runs, wraps: false)
+  runs
 }
 
 fn count_text(count: Int) -> Text {

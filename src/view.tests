@@ -326,6 +326,15 @@ test "a late phase can be seen, however many there are" {
   expect desk.press("[").contains("98: none 99: 1")
 }
 
+test "the top line hides no phase while all fit, and never the chosen one" {
+  (columns, chosen) = (each(100, 90, 89, 88, 70), each(0..=8))
+  var desk = Desk.new("{header}A,0,0,1,1-8,\n", size: (columns, 24))
+  top = desk.press("]".repeat(chosen)).lines()[0]
+  counts = List.filled_by(8, at => "{at + 1}: none")
+  expect (top == "Clashes by phase {counts.join(" ")}") == (columns >= 89)
+  if chosen > 0 { expect top.contains(counts[chosen - 1]) }
+}
+
 test "/ finds an antenna by its name, or by a part of it" {
   var desk = Desk.new()
   expect desk.press("/AR\r").contains("Clashes of Park")
