@@ -20,17 +20,17 @@ pub table Action | title: Str {
 // there's nothing to give.
 pub data Change { phase: Phase, antenna: Text, action: Action, from: Text = "", to: Text = "" }
 
-spec fn named(plan: Plan, name: Str) -> Antenna? {
+pub spec fn named(plan: Plan, name: Str) -> Antenna? {
   row = try plan.find(name)
   plan.antennas[row].value
 }
 
-spec fn in_field(field: Field, name: Str) -> Antenna? {
+pub spec fn in_field(field: Field, name: Str) -> Antenna? {
   row = try field.find(name)
   field.antennas[row].value
 }
 
-spec fn are_linked(plan: Plan, name: Str, other: Str) -> Bool {
+pub spec fn are_linked(plan: Plan, name: Str, other: Str) -> Bool {
   plan.find(name) is some(a) and plan.find(other) is some(b) and plan.are_neighbors(a, b)
 }
 
@@ -109,13 +109,13 @@ spec fn installs_come_first(changes: [Change]) -> Bool {
 }
 
 // A plan in which antennas can be looked up by name, which is how the two tables are matched.
-type Indexed { plan: read Plan, rows: Map<Str, Row> }
+pub data Indexed { plan: read Plan, rows: Map<Str, Row> }
 
-spec fn Indexed.is_complete(self) -> Bool {
+pub spec fn Indexed.is_complete(self) -> Bool {
   every name: Text { @rows.get(name) == @plan.find(name) }
 }
 
-fn index(plan: Plan) -> Indexed {
+pub fn index(plan: Plan) -> Indexed {
   claim identical(result.plan, plan) and result.is_complete()
 
   var rows = Map<Str, Row>()

@@ -1,6 +1,7 @@
 import io
 import system { FakeDisk }
 import ./folder
+import ./others
 import ./samples { DrawnPlan, Rollout, build, name_of, phases_of }
 
 with Fs, Disk, FileInfo, FileControl = FakeDisk.new()
@@ -172,8 +173,7 @@ fn untidy_masts(drawn: DrawnPlan, rollout: Rollout) -> Map<Text, Mast> {
   masts
 }
 
-// Opens a folder whose field.csv has just what the masts have, and returns its change list.
-fn jobs_for(masts: Map<Text, Mast>, plan: Plan) -> List<Change> {
+fn text_of(masts: Map<Text, Mast>) -> Text {
   var text: Text = header
   for name, mast in masts {
     position = mast.position.trim_prefix("E ").replace(" N ", ",")
@@ -181,8 +181,13 @@ fn jobs_for(masts: Map<Text, Mast>, plan: Plan) -> List<Change> {
     text.add("{name},{position},{code},{mast.phases},{mast.neighbors.keys().join(" ")}\n")
   }
 
+  text
+}
+
+// Opens a folder whose field.csv has just what the masts have, and returns its change list.
+fn jobs_for(masts: Map<Text, Mast>, plan: Plan) -> List<Change> {
   io.make_folders("town")
-  io.save("town/field.csv", text)
+  io.save("town/field.csv", text_of(masts))
   io.save("town/plan.csv", sheet.write(plan))
   (project, _) = folder.open("town")
   between(project.field, project.plan)
@@ -214,5 +219,22 @@ test "after each phase, the list has just the jobs that are left" (
     for change in changes.filter(change => change.phase == phase) { carry_out(edit masts, change) }
     (left, listed) = (changes.filter(change => change.phase > phase), jobs_for(masts, plan))
     expect listed.size == left.size and Set.of(listed) == Set.of(left)
+  }
+}
+
+test "the crews' own work is no change by others, after any phase" (
+  first: DrawnPlan,
+  second: DrawnPlan,
+  removed: u8,
+  rollout: Rollout,
+) {
+  var masts = each(masts_of(build(first, rollout)), untidy_masts(first, rollout))
+  var plan = build(second, rollout)
+  plan.remove(Int(removed) % plan.size())
+  base = sheet.read_field(text_of(masts))
+  changes = between(base, plan)
+  for phase in phases_of(rollout) {
+    for change in changes.filter(change => change.phase == phase) { carry_out(edit masts, change) }
+    expect others.find(base, sheet.read_field(text_of(masts)), plan).is_empty()
   }
 }

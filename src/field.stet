@@ -22,6 +22,8 @@ pub fn Field.find(self, name: Str) -> Row? {
   @rows.get(name)
 }
 
+pub fn Field.get(self, name: Str) -> read Antenna? { @antennas[try @find(name)].value }
+
 // Whether the antenna's own row lists the other.
 pub spec fn Field.lists(self, name: Str, other: Text) -> Bool {
   @find(name) is some(row) and @neighbors[row].has(other)
@@ -32,6 +34,17 @@ pub fn Field.neighbor_names(self, name: Str) -> Set<Str> {
 
   row = @find(name) else return Set()
   Set.of(@neighbors[row].map(other => other[..]))
+}
+
+pub fn Field.listed(self, name: Str) -> [Text] {
+  claim every other: Text { result.has(other) == @lists(name, other) }
+
+  @neighbors[@find(name) else return []]
+}
+
+// The table has a link if either end lists the other.
+pub fn Field.are_neighbors(self, one: Str, other: Str) -> Bool {
+  @listed(one).any(name => name == other) or @listed(other).any(name => name == one)
 }
 
 // Adds a last row, and changes no other.

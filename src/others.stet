@@ -1,0 +1,171 @@
+// What other people have changed in the field since the base, the table that the plan was made
+// from. Whatever differs between the base and the plan is the planner's own edit.
+import ./changes { Indexed, are_linked, in_field, index, named }
+import ./field { Field }
+import ./plan { Antenna, Plan }
+
+// East and north are one value.
+pub type Value = position | code | phases
+
+pub type Kind =
+  | added
+  | removed
+  | altered  // Some values of an antenna that the planner removed.
+  | value(Value)
+  | link_added(Text)
+  | link_dropped(Text)
+
+// A link's `antenna` is the end that's higher in the plan. In a conflict, the planner's side stays.
+pub data Change { antenna: Text, kind: Kind, is_conflict: Bool = false }
+
+spec fn is_same(value: Value, one: Antenna, other: Antenna) -> Bool {
+  (value is not :position or one.east == other.east and one.north == other.north)
+    and (value is not :code or one.code == other.code)
+    and (value is not :phases or one.phases == other.phases)
+}
+
+spec fn has_link(table: Field, one: Text, other: Text) -> Bool {
+  table.lists(one, other) or table.lists(other, one)
+}
+
+// Whether others have made this change, and it's a conflict just if it says so.
+pub spec fn is_change(base: Field, field: Field, plan: Plan, change: Change) -> Bool {
+  name = change.antenna
+  is_antenna_change(in_field(base, name), in_field(field, name), named(plan, name), change)
+    or is_link_change(base, field, plan, change)
+}
+
+spec fn is_antenna_change(was: Antenna?, theirs: Antenna?, mine: Antenna?, change: Change) -> Bool {
+  match change.kind {
+    :added => was is none and theirs is not none and mine is none and not change.is_conflict
+    :removed => was is not none
+      and theirs is none
+      and mine is not none
+      and change.is_conflict == (mine != was)
+    :altered => was is not none
+      and theirs is not none
+      and mine is none
+      and theirs != was
+      and change.is_conflict
+    :value(value) => theirs is some(now)
+      and mine is some(planned)
+      and not is_same(value, now, planned)
+      and match was {
+        none => change.is_conflict
+        some(before) =>
+          not is_same(value, now, before) and change.is_conflict != is_same(value, planned, before)
+      }
+    :link_added(_) | :link_dropped(_) => false
+  }
+}
+
+spec fn is_link_change(base: Field, field: Field, plan: Plan, change: Change) -> Bool {
+  name = change.antenna
+  not change.is_conflict and match change.kind {
+    :link_added(other) => is_common_pair(field, plan, name, other)
+      and has_link(field, name, other)
+      and not has_link(base, name, other)
+      and not are_linked(plan, name, other)
+    :link_dropped(other) => is_common_pair(field, plan, name, other)
+      and not has_link(field, name, other)
+      and has_link(base, name, other)
+      and are_linked(plan, name, other)
+    else => false
+  }
+}
+
+// The field and the plan have both antennas, and the first is higher in the plan.
+spec fn is_common_pair(field: Field, plan: Plan, first: Text, second: Text) -> Bool {
+  field.find(first) is not none
+    and field.find(second) is not none
+    and plan.find(first) is some(a)
+    and plan.find(second) is some(b)
+    and a < b
+}
+
+// Returns the changes by others, conflicts first.
+pub fn find(base: Field, field: Field, plan: Plan) -> List<Change> {
+  claim every change: Change { result.has(change) == is_change(base, field, plan, change) }
+  claim result.all_distinct(change => change)
+  claim every at in 1..result.size { result[at - 1].is_conflict or not result[at].is_conflict }
+
+  mine = index(plan)
+  found = antenna_changes(base, field, mine) + link_changes(base, field, mine).keys()
+  found.sorted_by(change => not change.is_conflict)
+}
+
+fn antenna_changes(base: Field, field: Field, mine: Indexed) -> List<Change> {
+  var found = List<Change>()
+  for antenna in mine.plan.antennas {
+    found += to_planned(base.get(antenna.name), field.get(antenna.name), antenna.value)
+  }
+
+  for antenna in field.antennas {
+    if not mine.rows.has(antenna.name) {
+      found += to_unplanned(base.get(antenna.name), antenna.value)
+    }
+  }
+
+  found
+}
+
+fn to_planned(was: read Antenna?, theirs: read Antenna?, mine: Antenna) -> List<Change> {
+  now = theirs else {
+    before = was else return []
+    return [Change { antenna: mine.name, kind: :removed, is_conflict: mine != before }]
+  }
+
+  Value.all
+    .filter(value => differ(value, now, mine) and is_edited(value, was, now))
+    .map(value => Change {
+      antenna: mine.name,
+      kind: :value(value),
+      is_conflict: is_edited(value, was, mine),
+    })
+}
+
+fn to_unplanned(was: read Antenna?, theirs: Antenna) -> List<Change> {
+  before = was else return [Change { antenna: theirs.name, kind: :added }]
+  if theirs == before { return [] }
+  [Change { antenna: theirs.name, kind: :altered, is_conflict: true }]
+}
+
+pub fn differ(value: Value, one: Antenna, other: Antenna) -> Bool {
+  match value {
+    :position => (one.east, one.north) != (other.east, other.north)
+    :code => one.code != other.code
+    :phases => one.phases != other.phases
+  }
+}
+
+// Each value of an antenna that the base lacks counts as edited.
+fn is_edited(value: Value, was: read Antenna?, now: Antenna) -> Bool {
+  differ(value, was else return true, now)
+}
+
+// A link can only have changed if one of its ends lists something else now, which few do.
+fn link_changes(base: Field, field: Field, mine: Indexed) -> Set<Change> {
+  var found = Set<Change>()
+  for antenna in mine.plan.antennas {
+    (had, has) = (base.listed(antenna.name), field.listed(antenna.name))
+    if had == has { continue }
+    for other in had + has {
+      if link_change(base, field, mine, antenna.name, other) is some(change) { found.add(change) }
+    }
+  }
+
+  found
+}
+
+fn link_change(base: Field, field: Field, mine: Indexed, one: Str, other: Str) -> Change? {
+  is_linked = field.are_neighbors(one, other)
+  if is_linked == base.are_neighbors(one, other) { return none }
+  if field.find(one) is none or field.find(other) is none { return none }
+  (a, b) = (try mine.rows.get(one), try mine.rows.get(other))
+  if a == b or is_linked == mine.plan.are_neighbors(a, b) { return none }
+  (first, second) = if a < b { (one, other) } else { (other, one) }
+  Change {
+    antenna: first,
+    kind: if is_linked { :link_added(second) } else { :link_dropped(second) },
+  }
+}
