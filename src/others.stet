@@ -1,8 +1,10 @@
 // What other people have changed in the field since the base, the table that the plan was made
 // from. Whatever differs between the base and the plan is the planner's own edit.
+part merge
+
 import ./changes { Indexed, are_linked, in_field, index, named }
 import ./field { Field }
-import ./plan { Antenna, Plan }
+import ./plan { Antenna, Plan, Row }
 
 // East and north are one value.
 pub type Value = position | code | phases

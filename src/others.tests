@@ -36,6 +36,16 @@ test "an antenna that comes or goes is one change, with its links" {
     == [Change { antenna: "B", kind: :removed }, Change { antenna: "N", kind: :added }]
 }
 
+test "new antennas come last, in the field's order, with their links to those that stay" {
+  base = field_of("A,0,0,1,1,\nB,0,0,2,1,\nC,0,0,3,1,\nD,0,0,4,1,\n")
+  field = field_of("Z,0,0,5,1,B C D Gone\nA,0,0,1,1,N\nB,0,0,2,1,\nN,0,0,6,1,Z\n")
+
+  // I've removed B. They've removed C, and D, which stays since I've changed it.
+  plan = plan_of("A,0,0,1,1,C\nC,0,0,3,1,\nD,0,0,9,1,\n")
+  expect sheet.write(take_in(base, field, plan))
+    == "{header}A,0,0,1,1,N\nD,0,0,9,1,Z\nZ,0,0,5,1,D N\nN,0,0,6,1,A Z\n"
+}
+
 // A slow model of the ticket's words, on tables of up to five antennas.
 
 data Site { east: Few, north: Few, code: Few?, last_phase: Few, listed: u8 }
@@ -141,4 +151,45 @@ test "the changes are the model's" (sites: [Site; 4], theirs: List<Edit>, mine: 
   found = find(base, field, plan)
   expect Set.of(found) == Set.of(tables.changes()) and found.size == tables.changes().size
   expect found.map(change => not change.is_conflict).is_sorted()
+}
+
+fn Tables.merged(self) -> Model {
+  var merged = copy @plan
+  taken = @changes().filter(change => not change.is_conflict)
+  for change in taken {
+    name = change.antenna
+    match change.kind {
+      :value(value) => merged[name].values[Int(value)] = @field[name].values[Int(value)]
+      :link_added(other) => _ = merged[name].listed.add(other)
+      :link_dropped(other) => {
+        _ = merged[name].listed.swap_remove(other)
+        _ = merged[other].listed.swap_remove(name)
+      }
+      else => {}
+    }
+  }
+
+  merged.retain((name, _) => not taken.has(Change { antenna: name, kind: :removed }))
+  names = Set.of(merged.keys())
+  for _, edit entry in merged { entry.listed.retain(name => names.has(name)) }
+
+  for name, entry in @field {
+    if not taken.has(Change { antenna: name, kind: :added }) { continue }
+    listed = Set.of(merged.keys().filter(other => is_linked(@field, name, other)))
+    merged[name] = Entry { values: entry.values, listed }
+  }
+
+  merged
+}
+
+test "taking them in gives the model's plan, and leaves none" (
+  sites: [Site; 4],
+  theirs: List<Edit>,
+  mine: List<Edit>,
+) {
+  tables = Tables(sites, theirs, mine)
+  (base, field, plan) = tables.read()
+  merged = take_in(base, field, plan)
+  expect sheet.write(merged) == sheet.write(plan_of(rows_of(tables.merged())))
+  expect find(field, field, merged).is_empty()
 }
