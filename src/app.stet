@@ -25,6 +25,8 @@ pub type Notice = info(Text) | warning(Text)
 pub type App {
   // What field.csv held when it was last read.
   pub readonly field: Frozen<Field>,
+  // The table that the plan was made from.
+  pub readonly base: Frozen<Field>,
   pub readonly pool: Frozen<Pool>,
   pub readonly current: Frozen<Version>,
   past: List<Step> = [],
@@ -71,9 +73,11 @@ spec fn is_accounted_for(
 
 pub fn App.new(take project: Project) -> App {
   notice = opening_notice(project)
-  Project { field, plan, pool, .. } = take project
+  Project { field, base, plan, pool, .. } = take project
+  now = Frozen.of(field)
   App {
-    field: Frozen.of(field),
+    field: now,
+    base: if take base is some(kept) { Frozen.of(kept) } else { now },
     pool: Frozen.of(pool),
     saved_plan: proof_only(plan),
     current: Frozen.of(Version { number: 0, counts: clashes.count_by_phase(plan), plan }),
@@ -83,6 +87,7 @@ pub fn App.new(take project: Project) -> App {
 
 fn opening_notice(project: Project) -> Notice? {
   var sentences = List<Text>()
+  if project.changes_by_others > 0 { sentences.push(others_warning(project.changes_by_others)) }
   if project.is_list_stale {
     sentences.push("changes.csv doesn't match the plan. Press s to write it.")
   }
@@ -92,6 +97,10 @@ fn opening_notice(project: Project) -> Notice? {
   }
 
   if sentences.is_empty() { none } else { :warning(sentences.join(" ")) }
+}
+
+fn others_warning(count: Size) -> Text {
+  "field.csv has {count.with_noun("change")} by others. Press m."
 }
 
 // Stays put at either end of the row.
@@ -281,9 +290,11 @@ pub fn App.warn(edit self, message: Str) { @notice = :warning(message) }
 
 // Returns whether the crews' table has changed.
 pub fn App.set_field(edit self, take field: Field) -> Bool {
-  if field == @field.value { return false }
-  @field = Frozen.of(field)
-  true
+  has_changed = not field.has_same_rows(@field.value)
+
+  // An unchanged file goes on sharing its memory with the base.
+  if field.text != @field.text { @field = Frozen.of(field) }
+  has_changed
 }
 
 pub fn App.show_changes(edit self) {
@@ -316,14 +327,20 @@ pub fn App.is_saved(self) -> Bool {
 pub fn App.saved(edit self, take saved: Saved) {
   claim @is_saved() and @current.plan == old @current.plan
 
-  // Removals don't go out unnoticed.
-  claim saved.removed.is_empty() or @notice is some(:warning(_))
+  // Removals, and jobs that undo others' changes, don't go out unnoticed.
+  claim saved.removed.is_empty() and saved.changes_by_others == 0 or @notice is some(:warning(_))
 
   @saved_number = @current.number
   @saved_plan = proof_only(@current.plan)
   message = "Saved, with {saved.jobs.with_noun("job", "jobs")} in changes.csv."
   var warnings = List<Text>()
   if @set_field(saved.field) { warnings.push("field.csv has changed.") }
+  if saved.changes_by_others > 0 {
+    warnings.push(others_warning(saved.changes_by_others))
+  } else {
+    @base = @field
+  }
+
   if not saved.removed.is_empty() { warnings.push(removal_warning(saved.removed)) }
   if @loose_ends() is some(warning) { warnings.push(warning) }
   @notice = if warnings.is_empty() {

@@ -3,6 +3,8 @@
 import ./plan { Antenna, Row }
 
 pub type Field {
+  // The file that it was read from, of which a save keeps a copy if it's the base.
+  pub readonly text: Text,
   pub readonly antennas: List<Frozen<Antenna>> = [],
   // The names that each row lists.
   neighbors: List<List<Text>> = [],
@@ -13,7 +15,12 @@ pub type Field {
   claim every name, row in @rows { row < @antennas.size and @antennas[row].name == name }
   claim every row, antenna in @antennas { @rows.get(antenna.name) == row }
 
-pub fn Field.new() -> Field { Field {} }
+pub fn Field.new(take text: Text) -> Field { Field { text } }
+
+// The two files may still differ, as in their other columns.
+pub fn Field.has_same_rows(self, other: Field) -> Bool {
+  @antennas == other.antennas and @neighbors == other.neighbors
+}
 
 pub fn Field.find(self, name: Str) -> Row? {
   claim if result is some(row) { row < @antennas.size }

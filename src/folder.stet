@@ -4,6 +4,7 @@ import io
 import ./changes
 import ./field { Field }
 import ./numbers
+import ./others
 import ./plan { Code, Plan, Pool, max_code }
 import ./sheet
 
@@ -16,6 +17,9 @@ const time_for_a_save = 10s
 // `field` is the table that the crews have now.
 pub data Project {
   field: Field,
+  // The table that the plan was made from, or none if that's `field`.
+  base: Field? = none,
+  changes_by_others: Size = 0,
   plan: Plan,
   pool: Pool,
   is_list_stale: Bool = false,
@@ -40,10 +44,14 @@ pub fn open(folder: Path) -> (Project, OnDisk) {
 
   // To become the plan, field.csv has to pass as one, or a misspelled neighbor could hide a clash.
   copied = if saved is none { parse_plan("field.csv", field_text, :ignore) } else { none }
-  field = parse_field(field_text)
+  field = parse_field("field.csv", field_text)
   plan = parse_plan("plan.csv", saved, :refuse) else copied else Plan.new()
+  kept = if saved is none { none } else { read_base(folder, field) }
+  changes_by_others = if kept is some(base) { others.find(base, field, plan).size } else { 0 }
   project = Project {
     field,
+    base: if changes_by_others > 0 { kept } else { none },
+    changes_by_others,
     plan,
     pool: read_pool(folder),
     is_list_stale: is_list_stale(folder, field, plan),
@@ -54,10 +62,18 @@ pub fn open(folder: Path) -> (Project, OnDisk) {
   (project, [Snapshot { bytes: saved.map(text => copy text.bytes) }])
 }
 
-pub fn read_field(folder: Path) -> Field { parse_field(read_if_there(folder, "field.csv")) }
+pub fn read_field(folder: Path) -> Field {
+  parse_field("field.csv", read_if_there(folder, "field.csv"))
+}
 
-fn parse_field(text: Text?) -> Field {
-  sheet.read_field(text else return Field.new()) catch e { fail mistake_in("field.csv", e) }
+// Returns none if no base is kept, or it's a copy of `field`.
+fn read_base(folder: Path, field: Field) -> Field? {
+  text = try read_if_there(folder, "base.csv")
+  if text == field.text { none } else { parse_field("base.csv", text) }
+}
+
+fn parse_field(name: Str, text: Text?) -> Field {
+  sheet.read_field(text else sheet.write(Plan.new())) catch e { fail mistake_in(name, e) }
 }
 
 fn parse_plan(name: Str, text: Text?, other_columns: sheet.OtherColumns) -> Plan? {
@@ -93,12 +109,12 @@ fn read_if_there(folder: Path, name: Str) -> Text? {
 }
 
 // The table that the written list starts from, how many jobs it has, and the antennas that it
-// removes, in its order.
-pub data Saved { field: Field, jobs: Size, removed: List<Text> }
+// removes, in its order. If that table has no changes by others, it was kept as the base.
+pub data Saved { field: Field, jobs: Size, removed: List<Text>, changes_by_others: Size = 0 }
 
-// Writes plan.csv and then changes.csv. Fails with `changed`, and writes nothing, if someone
-// else has changed plan.csv.
-pub fn save(folder: Path, edit on_disk: Frozen<OnDisk>, plan: Plan) -> Saved {
+// Writes plan.csv and base.csv, and then changes.csv. Fails with `changed`, and writes nothing, if
+// someone else has changed plan.csv.
+pub fn save(folder: Path, edit on_disk: Frozen<OnDisk>, plan: Plan, base: Field) -> Saved {
   claim never uses files except [files.read, take_turn, Snapshot.replace_if_unchanged, io.save]
 
   // plan.csv is only replaced if it still holds what this program last read or wrote.
@@ -125,17 +141,14 @@ pub fn save(folder: Path, edit on_disk: Frozen<OnDisk>, plan: Plan) -> Saved {
   }
 
   _turn = take_turn(folder)
-  check_apart(folder, "plan.csv", ["field.csv", "pool.txt"])
-  bytes = sheet.write(plan).into_bytes()
-  path: Path = "{folder}/plan.csv"
-  found = file_changes.snapshot(path)
-  if not on_disk.value.has(found) { fail io.error(path, :changed) }
-  on_disk = Frozen.of([found, Snapshot { bytes }])
-  found.replace_if_unchanged(path, bytes)
-  on_disk = Frozen.of([Snapshot { bytes }])
+  field = read_field(folder) catch e {
+    // A mistake in field.csv mustn't keep the planner's work off the disk.
+    write_plan(folder, edit on_disk, plan, base)
+    fail e
+  }
 
-  // This comes second so that a mistake in field.csv can't keep the planner's work off the disk.
-  field = read_field(folder)
+  changes_by_others = others.find(base, field, plan).size
+  write_plan(folder, edit on_disk, plan, if changes_by_others > 0 { base } else { field })
   list = changes.between(field, plan)
   check_apart(folder, "changes.csv", ["field.csv", "pool.txt", "plan.csv"])
   io.save("{folder}/changes.csv", changes.to_csv(list))
@@ -146,7 +159,20 @@ pub fn save(folder: Path, edit on_disk: Frozen<OnDisk>, plan: Plan) -> Saved {
     changes.removes_what_the_plan_lacks(field, plan, name)
   }
 
-  Saved { field, jobs: list.size, removed }
+  Saved { field, jobs: list.size, removed, changes_by_others }
+}
+
+fn write_plan(folder: Path, edit on_disk: Frozen<OnDisk>, plan: Plan, base: Field) {
+  check_apart(folder, "plan.csv", ["field.csv", "pool.txt"])
+  check_apart(folder, "base.csv", ["field.csv", "pool.txt", "plan.csv", "changes.csv"])
+  bytes = sheet.write(plan).into_bytes()
+  path: Path = "{folder}/plan.csv"
+  found = file_changes.snapshot(path)
+  if not on_disk.value.has(found) { fail io.error(path, :changed) }
+  on_disk = Frozen.of([found, Snapshot { bytes }])
+  found.replace_if_unchanged(path, bytes)
+  io.save("{folder}/base.csv", base.text)
+  on_disk = Frozen.of([Snapshot { bytes }])
 }
 
 // Planners take turns, so that the two files are from one save. Some disks have no locks.
@@ -158,8 +184,8 @@ fn take_turn(folder: Path) -> io.Lock? {
 }
 
 // A save follows links, and one of those mustn't lead it to another of the project's files.
-fn check_apart(folder: Path, written: Str, others: [Str]) {
-  for other in others {
+fn check_apart(folder: Path, written: Str, names: [Str]) {
+  for other in names {
     if io.is_same_file("{folder}/{written}", "{folder}/{other}") {
       fail Unusable { message: "{written} and {other} are one file. Make the link a copy." }
     }

@@ -76,8 +76,8 @@ test "saving writes the plan and the change list, and leaves the field's table" 
   put("field.csv", "{header}A,0,0,1,1,\n")
   (project, opened) = open("town")
   var on_disk = Frozen.of(opened)
-  expect save("town", edit on_disk, project.plan).jobs == 0
-  expect save("town", edit on_disk, recoded(project)).jobs == 1
+  expect save("town", edit on_disk, project.plan, project.field).jobs == 0
+  expect save("town", edit on_disk, recoded(project), project.field).jobs == 1
   expect io.read_text("town/field.csv") == "{header}A,0,0,1,1,\n"
   expect io.read_text("town/plan.csv") == "{header}A,0,0,2,1,\n"
   expect io.read_text("town/changes.csv").ends_with("to\n1,A,set code,1,2\n")
@@ -92,17 +92,17 @@ test "a plan that begins with a byte-order mark can be saved again" {
   put("plan.csv", "\u{feff}{header}Mühle,0,0,1,1,\n")
   (project, opened) = open("town")
   var on_disk = Frozen.of(opened)
-  expect save("town", edit on_disk, project.plan).jobs == 3
+  expect save("town", edit on_disk, project.plan, project.field).jobs == 3
 }
 
 test "after a power cut the plan is whole, and a list that doesn't match it is noticed" {
   put("field.csv", "{header}A,0,0,1,1,\n")
   (project, opened) = open("town")
   var on_disk = Frozen.of(opened)
-  _ = save("town", edit on_disk, project.plan)
+  _ = save("town", edit on_disk, project.plan, project.field)
 
   Disk.power_loss_after = each(0..20)
-  is_saved = (save("town", edit on_disk, recoded(project)).jobs catch _ { 0 }) == 1
+  is_saved = (save("town", edit on_disk, recoded(project), project.field).jobs catch _ { 0 }) == 1
   Disk.restart(each(0..10))
 
   (found, _) = open("town")
@@ -119,11 +119,11 @@ test "a save works the second time, wherever the disk failed the first" {
   var on_disk = Frozen.of(opened)
 
   Disk.failing_changes = [each(0..20)]
-  _ = save("town", edit on_disk, recoded(project)).jobs catch _ { 0 }
+  _ = save("town", edit on_disk, recoded(project), project.field).jobs catch _ { 0 }
   Disk.failing_changes = []
 
   latest = project.plan.with_code(0, each(2, 3))
-  expect save("town", edit on_disk, latest).jobs == 1
+  expect save("town", edit on_disk, latest, project.field).jobs == 1
   (found, _) = open("town")
   expect found.plan == latest and not found.is_list_stale
 }
@@ -134,18 +134,19 @@ test "a save doesn't write over another of the files by way of a link" {
     ("pool.txt", "1-9"),
     ("plan.csv", "{header}A,0,0,1,1,\n"),
     ("changes.csv", "an old list"),
+    ("base.csv", "{header}A,0,0,1,1,\n"),
   ]
   for (name, text) in files { put(name, text) }
   (project, opened) = open("town")
   var on_disk = Frozen.of(opened)
 
   // One of the two is a file that a save writes.
-  (link, target) = (each(0..4), each(0..4))
+  (link, target) = (each(0..5), each(0..5))
   if link == target or max(link, target) < 2 { return }
   io.remove("town/{files[link].0}")
   file_details.make_symlink_below(io.Folder.open_to_edit("town"), files[link].0, files[target].0)
 
-  expect (save("town", edit on_disk, recoded(project)) catch _ { none }) is none
+  expect (save("town", edit on_disk, recoded(project), project.field) catch _ { none }) is none
 
   // A link from changes.csv is only met once the plan has been written.
   expected = if (link, target) == (3, 2) { "{header}A,0,0,2,1,\n" } else { files[target].1 }
@@ -157,7 +158,7 @@ test "plan.csv may be a link to a file of its own" {
   file_details.make_symlink("spring.csv", "town/plan.csv")
   (project, opened) = open("town")
   var on_disk = Frozen.of(opened)
-  _ = save("town", edit on_disk, recoded(project))
+  _ = save("town", edit on_disk, recoded(project), project.field)
   expect io.read_text("town/spring.csv") == "{header}A,0,0,2,1,\n"
 }
 
@@ -166,9 +167,13 @@ test "a save gives up on another that's stuck, and works once that has ended" {
   (project, opened) = open("town")
   var on_disk = Frozen.of(opened)
   stuck = io.lock("town/")
-  expect save("town", edit on_disk, recoded(project)) fails io.Error { reason: :busy, .. }
+  expect save("town", edit on_disk, recoded(project), project.field) fails io.Error {
+    reason: :busy,
+    ..,
+  }
+
   _ = take stuck
-  expect save("town", edit on_disk, recoded(project)).jobs == 1
+  expect save("town", edit on_disk, recoded(project), project.field).jobs == 1
 }
 
 test "a disk without locks can be saved on" {
@@ -176,7 +181,7 @@ test "a disk without locks can be saved on" {
   (project, opened) = open("town")
   var on_disk = Frozen.of(opened)
   Disk.has_flock = false
-  expect save("town", edit on_disk, recoded(project)).jobs == 1
+  expect save("town", edit on_disk, recoded(project), project.field).jobs == 1
 }
 
 test "a save works again after the disk went away in the middle of one" {
@@ -185,10 +190,10 @@ test "a save works again after the disk went away in the middle of one" {
   var on_disk = Frozen.of(opened)
 
   go_away_after(each(0..60))
-  _ = save("town", edit on_disk, recoded(project)).jobs catch _ { 0 }
+  _ = save("town", edit on_disk, recoded(project), project.field).jobs catch _ { 0 }
   Disk.failing_calls = []
 
-  expect save("town", edit on_disk, project.plan.with_code(0, 3)).jobs == 1
+  expect save("town", edit on_disk, project.plan.with_code(0, 3), project.field).jobs == 1
 }
 
 // Every later call fails, as when a network drive is lost.
@@ -207,16 +212,57 @@ test "after any failed saves, one is refused just if someone else has written" (
   var on_disk = Frozen.of(opened)
   for attempt in attempts.first_items(8) {
     go_away_after(attempt.calls)
-    _ = save("town", edit on_disk, project.plan.with_code(0, attempt.code)).jobs catch _ { 0 }
+    _ = save(
+      "town",
+      edit on_disk,
+      project.plan.with_code(0, attempt.code),
+      project.field,
+    ).jobs catch _ {
+      0
+    }
+
     Disk.failing_calls = []
   }
 
   if has_other_written {
     put("plan.csv", "{header}A,0,0,9,1,\n")
-    expect save("town", edit on_disk, recoded(project)) fails io.Error { reason: :changed, .. }
+    expect save("town", edit on_disk, recoded(project), project.field) fails io.Error {
+      reason: :changed,
+      ..,
+    }
   } else {
-    expect save("town", edit on_disk, recoded(project)).jobs == 1
+    expect save("town", edit on_disk, recoded(project), project.field).jobs == 1
   }
 
   expect open("town").0.plan.antennas[0].code == if has_other_written { 9 } else { 2 }
+}
+
+test "the base is kept while others have changes, even if field.csv then has a mistake" {
+  put("field.csv", "{header}A,0,0,1,1,\n")
+  (project, opened) = open("town")
+  var on_disk = Frozen.of(opened)
+  theirs = "{header}A,5,0,1,1,\n"
+  put("field.csv", each(theirs, "shopping list"))
+  _ = save("town", edit on_disk, recoded(project), project.field).jobs catch _ { 0 }
+
+  put("field.csv", theirs)
+  (found, _) = open("town")
+  expect found.plan == recoded(project)
+  expect found.base == project.field and found.changes_by_others == 1
+}
+
+test "a missing field.csv is kept as an empty base" {
+  io.make_folders("town")
+  (project, opened) = open("town")
+  var on_disk = Frozen.of(opened)
+  _ = save("town", edit on_disk, project.plan, project.field)
+  put("field.csv", "{header}A,0,0,1,1,\n")
+  expect open("town").0.changes_by_others == 1
+}
+
+test "a mistake in base.csv only matters while there's a plan.csv" {
+  put("base.csv", "shopping list")
+  expect open("town").0.base is none
+  put("plan.csv", header)
+  expect open("town") fails Unusable { message: "base.csv, line 1: There's no column called name." }
 }

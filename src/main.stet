@@ -31,11 +31,14 @@ claim never uses App.saved except [save]
 
 fn save(path: Path, edit on_disk: Frozen<OnDisk>, edit app: App) {
   // The plan counts as saved just if it was this plan that was written, and nothing failed.
-  claim before folder.save(_, _, plan) { plan == (old app).current.plan }
-  claim app.is_saved() == folder.save returned _
-  claim after folder.save(_, _, _) failed _ { App.not_saved called }
+  claim before folder.save(_, _, plan, base) {
+    plan == (old app).current.plan and base == (old app).base.value
+  }
 
-  saved = folder.save(path, edit on_disk, app.current.plan) catch e {
+  claim app.is_saved() == folder.save returned _
+  claim after folder.save(_, _, _, _) failed _ { App.not_saved called }
+
+  saved = folder.save(path, edit on_disk, app.current.plan, app.base.value) catch e {
     return app.not_saved(match e {
       folder.Unusable(problem) => problem.message
       io.Error(problem) if problem.reason is :changed => give_way(path, app.current.plan)

@@ -246,7 +246,7 @@ fn has_saved(program: HostProcess) -> Bool {
 }
 
 // More than a save makes.
-const file_operations = 45
+const file_operations = 75
 
 test "however two saves overlap, the list is that of the plan that stays" with scenarios {
   set_time_limit(120s)
@@ -403,17 +403,17 @@ test "a save on the way out names three removals, and counts the rest" with scen
 test "removals come after a change of field.csv, and before the other warnings" with scenarios {
   in_town(() => {
     program = start()
-    (count, removals) = each(
-      (0, ""),
-      (2, " The list removes 2 antennas: N0, N1."),
-      (3, " The list removes 3 antennas: N0, N1, N2."),
-      (5, " The list removes 5 antennas: N0, N1, N2 and 2 more."),
+    (count, changes, removals) = each(
+      (0, "1 change", ""),
+      (2, "3 changes", " The list removes 2 antennas: N0, N1."),
+      (3, "4 changes", " The list removes 3 antennas: N0, N1, N2."),
+      (5, "6 changes", " The list removes 5 antennas: N0, N1, N2 and 2 more."),
     )
     others = List.filled_by(count, at => "N{at},0,0,,1,\n").join("")
     write_file("town/field.csv", "{field_with(7)}{others}")
     press(program, "aQuay\rs", "Saved")
     expect unwrapped(program).contains(
-      "changes.csv. field.csv has changed.{removals} Clashes remain in phase 1. 1 antenna has no code."
+      "changes.csv. field.csv has changed. field.csv has {changes} by others. Press m.{removals} Clashes remain in phase 1. 1 antenna has no code."
     )
   })
 }
@@ -432,5 +432,87 @@ test "renaming fails while field.csv has a mistake" with scenarios {
     // The panels show the name as typed until the prompt is closed.
     press(program, "\x1b", "q quit")
     expect shows_row(program, "N 0 0 - 1 -") and not shows_row(program, "M 0 0 - 1 -")
+  })
+}
+
+const pair = "A,0,0,1,1,B\nB,100,0,2,1,A\n"
+
+fn quit(program: HostProcess) {
+  program.type_text("q")
+  expect program.wait_for_exit(5s) == 0
+}
+
+// What the line above the keys says, however it wraps.
+fn notice(program: HostProcess) -> Text {
+  below_panels = screen(program).trim().split_text("╯").list().last() else ""
+  below_panels.cut_last('\n').0.words().list().join(" ")
+}
+
+// Types the keys, and waits for just this notice.
+fn expect_notice(program: HostProcess, keys: Str, expected: Str) {
+  program.type_text(keys)
+  _ = becomes_true(5s, () => notice(program) == expected)
+  expect notice(program) == expected
+}
+
+const stale = "changes.csv doesn't match the plan. Press s to write it."
+
+test "the start and each save warn of a change by others" with scenarios {
+  in_town(() => {
+    var program = start_on(pair)
+    press(program, "9\rs", "Saved")
+    quit(program)
+
+    theirs = "A,0,0,1,1,B\nB,100,0,2,1,A N\nN,200,0,9,1,B\n"
+    warning = "field.csv has 1 change by others. Press m."
+    program = start_on(theirs)
+    expect notice(program) == "{warning} {stale}"
+    expect_notice(
+      program,
+      "s",
+      "Saved, with 3 jobs in changes.csv. {warning} The list removes 1 antenna: N.",
+    )
+    quit(program)
+
+    program = start_on(theirs)
+    expect notice(program) == warning
+  })
+}
+
+test "a job that the crews have done is in the base from the next start or save" with scenarios {
+  in_town(() => {
+    var program = start_on(pair)
+    press(program, "9\rs", "Saved")
+    done = "A,0,0,9,1,B\nB,100,0,2,1,A\n"
+    is_restarted = each(true, false)
+    if is_restarted {
+      quit(program)
+      program = start_on(done)
+      expect notice(program) == stale
+    } else {
+      write_file("town/field.csv", "{header}{done}")
+      expect_notice(program, "s", "Saved, with 0 jobs in changes.csv. field.csv has changed.")
+    }
+
+    // Undoing an ordinary edit leaves the base alone.
+    keys = if is_restarted { "1\r" } else { each("1\r", "u") }
+    expect_notice(program, "{keys}s", "Saved, with 1 job in changes.csv.")
+    expect read_file("town/changes.csv") == "{no_jobs}1,A,set code,9,1\n"
+    quit(program)
+    expect notice(start_on(done)) == ""
+  })
+}
+
+test "an edit of plan.csv by hand is mine, and a new column in field.csv is nothing"
+    with scenarios {
+  in_town(() => {
+    first = start_on(pair)
+    press(first, "s", "Saved")
+    quit(first)
+    write_file("town/plan.csv", "{header}A,0,0,9,1,\n")
+    second = start_on(pair)
+    expect notice(second) == stale
+    write_file("town/field.csv", "{header}{pair}".replace("\n", ",mast\n"))
+    expect_notice(second, "s", "Saved, with 3 jobs in changes.csv. The list removes 1 antenna: B.")
   })
 }

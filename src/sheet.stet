@@ -31,7 +31,7 @@ pub fn read(text: Str, other_columns: OtherColumns) -> Plan {
 // Each antenna gets just the neighbors that its own row lists.
 pub fn read_field(text: Str) -> Field {
   Unlinked { plan, rows, pending } = read_antennas(text, :ignore)
-  var field = Field.new()
+  var field = Field.new(text)
   for row, links in pending {
     names = cells.parse_listed(links.names, row, name => rows.get(name)) catch e {
       fail at_line(links.line, e)

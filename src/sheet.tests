@@ -64,5 +64,5 @@ test "a damaged file is read or refused, without a panic" (position: u8, byte: A
   at = Int(position) % bytes.size
   if byte is some(new) { bytes[at] = new } else { bytes.truncate(at) }
   _ = mistake_in(bytes.utf8_lossy())
-  _ = read_field(bytes.utf8_lossy()) catch _ { Field.new() }
+  _ = read_field(bytes.utf8_lossy()) catch _ { Field.new("") }
 }
