@@ -6,18 +6,25 @@ import ./clashes { Clash, involves, is_clash }
 import ./field { Field }
 import ./folder { Project, Saved }
 import ./numbers
+import ./others
 import ./plan { Antenna, Code, Phase, Plan, Pool, Row }
 
 // A plan, and how many clashes each of its phases has.
 pub data Version { number: Int, plan: Plan, counts: List<(Phase, Int)> }
 
-// A version to go back to, and the row whose edit lies between it and the next.
-data Step { version: Frozen<Version>, row: Row }
+// A version to go back to, and the row whose edit lies between it and the next. If that edit took
+// in others' changes, there's a base to go back to as well. A Version has none, since undoing an
+// ordinary edit mustn't forget that the crews have done its job.
+data Step { version: Frozen<Version>, row: Row, base: Frozen<Field>? = none }
 
 // What the text that's being typed is for.
 pub type Prompt = cell | new_name | search
 
-pub type Dialog = keys | unsaved_work | change_list(Frozen<List<Change>>)
+pub type Dialog =
+  | keys
+  | unsaved_work
+  | change_list(Frozen<List<Change>>)
+  | changes_by_others(Frozen<List<others.Change>>)
 
 pub type Notice = info(Text) | warning(Text)
 
@@ -258,10 +265,19 @@ pub fn App.take_code(edit self, code: Code) {
 // `plan` may differ from the current one only in the selected antenna and its links.
 fn App.change_to(edit self, take plan: Plan) {
   if plan == @current.plan { return }
-  @last_number += 1
   counts = clashes.recount(@current.counts, @current.plan, plan, @row)
+  @add_version(plan, counts, former_base: none)
+}
+
+fn App.add_version(
+  edit self,
+  take plan: Plan,
+  take counts: List<(Phase, Int)>,
+  take former_base: Frozen<Field>?,
+) {
+  @last_number += 1
   next = Frozen.of(Version { number: @last_number, plan, counts })
-  @past.push(Step { version: replace(edit @current, next), row: @row })
+  @past.push(Step { version: replace(edit @current, next), row: @row, base: former_base })
   @future.clear()
 }
 
@@ -281,7 +297,8 @@ fn App.go_to(edit self, take step: Step) -> Step {
   proved require step.version.number != @current.number
   proved require every other in @past + @future { other.version.number != step.version.number }
 
-  back = Step { version: replace(edit @current, step.version), row: step.row }
+  var back = Step { version: replace(edit @current, step.version), row: step.row }
+  if step.base is some(base) { back.base = replace(edit @base, base) }
   @select_near(back.row)
   back
 }
@@ -289,12 +306,57 @@ fn App.go_to(edit self, take step: Step) -> Step {
 pub fn App.warn(edit self, message: Str) { @notice = :warning(message) }
 
 // Returns whether the crews' table has changed.
-pub fn App.set_field(edit self, take field: Field) -> Bool {
+fn App.set_field(edit self, take field: Field) -> Bool {
   has_changed = not field.has_same_rows(@field.value)
 
   // An unchanged file goes on sharing its memory with the base.
   if field.text != @field.text { @field = Frozen.of(field) }
   has_changed
+}
+
+// For a field.csv that was read outside a save.
+pub fn App.update_field(edit self, take field: Field) {
+  if @set_field(field) {
+    @warn("field.csv has changed. Press s to write the list from it.")
+  }
+}
+
+pub fn App.show_others(edit self, take field: Field) {
+  found = others.find(@base.value, field, @current.plan)
+
+  // The field isn't updated here, so that the next save still says if it has changed.
+  if found.is_empty() {
+    @notice = :info("field.csv has no changes by others.")
+    return
+  }
+
+  @update_field(field)
+  @dialog = :changes_by_others(Frozen.of(found))
+}
+
+// Takes in the changes that `show_others` has listed.
+pub fn App.take_in(edit self, shown: [others.Change]) {
+  selected = copy @current.plan.antennas.get(@row)?.name
+  plan = others.take_in(@base.value, @field.value, @current.plan)
+  counts = clashes.count_by_phase(plan)
+  former_base = replace(edit @base, @field)
+  @add_version(plan, counts, former_base)
+  @select_near((if selected is some(name) { @current.plan.find(name) } else { none }) else @row)
+
+  conflicts = shown.count(change => change.is_conflict)
+  taken = shown.size - conflicts
+  var sentences = List<Text>()
+  if taken > 0 { sentences.push("Took in {taken.with_noun("change")}.") }
+  if conflicts > 0 {
+    sentences.push("Kept yours in {conflicts.with_noun("conflict")}.")
+  }
+
+  message = sentences.join(" ")
+  @notice = if @loose_ends() is some(warning) {
+    :warning("{message} {warning}")
+  } else {
+    :info(message)
+  }
 }
 
 pub fn App.show_changes(edit self) {

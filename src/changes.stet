@@ -287,13 +287,13 @@ fn link_changes(field: Field, after: Indexed, antenna: Antenna) -> List<Change> 
   changes
 }
 
-fn position(antenna: Antenna) -> Text { "E {antenna.east} N {antenna.north}" }
+pub fn position(antenna: Antenna) -> Text { "E {antenna.east} N {antenna.north}" }
 
-fn code(antenna: Antenna) -> Text {
+pub fn code(antenna: Antenna) -> Text {
   if antenna.code is some(code) { "{code}" } else { "none" }
 }
 
-fn phases(antenna: Antenna) -> Text { sheet.phases_text(antenna.phases) }
+pub fn phases(antenna: Antenna) -> Text { sheet.phases_text(antenna.phases) }
 
 // The names of the antennas that the crews are to take down.
 pub fn removed(changes: [Change]) -> List<Text> {

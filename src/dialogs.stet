@@ -4,6 +4,8 @@ import extra/tui { Style }
 import ./app { App }
 import ./changes { Change }
 import ./grid
+import ./others { Value }
+import ./plan { Antenna }
 
 const keys: List<(Text, Text)> = [
   ("Arrows", "select a cell (also Page Up, Page Down, Home, End)"),
@@ -16,6 +18,7 @@ const keys: List<(Text, Text)> = [
   ("a x", "add an antenna at the selected site, remove one"),
   ("u r", "undo, redo"),
   ("c", "show the crews' change list"),
+  ("m", "take in what others have changed in field.csv"),
   ("s", "save the plan and the change list"),
   ("q", "quit"),
 ]
@@ -26,6 +29,7 @@ pub fn show(edit app: App, save: fn(edit App)) {
     :keys => key_list(edit app)
     :unsaved_work => unsaved_work(edit app, save)
     :change_list(list) => change_list(edit app, list.value)
+    :changes_by_others(list) => changes_by_others(edit app, list.value)
   }
 }
 
@@ -70,6 +74,72 @@ fn change_list(edit app: App, list: [Change]) {
 
 fn values(change: Change) -> Text {
   [change.from[..], change.to[..]].filter(value => not value.is_empty()).join(" → ")
+}
+
+fn changes_by_others(edit app: App, list: [others.Change]) {
+  title = "{list.size.with_noun("change")} by others"
+  ui.dialog("others", title, width: :percent(90), height: :percent(80), () => {
+    ui.scroll_list("found", list.size, at => {
+      change = list[at]
+      if at == 0 or list[at - 1].is_conflict != change.is_conflict {
+        heading = if change.is_conflict { "Conflicts, in which yours stays" } else { "To take in" }
+        ui.label(heading, style: Style { bold: true })
+      }
+
+      ui.text("  {change.antenna}: {describe(app, change)}")
+    })
+
+    if ui.is_pressed(:enter, help: "take in") {
+      app.dialog = none
+      app.take_in(list)
+    }
+
+    close_key(edit app)
+  })
+}
+
+fn describe(app: App, change: others.Change) -> Text {
+  name = change.antenna
+  (was, theirs) = (app.base.value.get(name), app.field.value.get(name))
+  mine = app.current.plan.antennas.first_where(antenna => antenna.name == name)?.value
+  match (change.kind, was, theirs, mine) {
+    (:link_added(other), _, _, _) => "link to {other} added"
+    (:link_dropped(other), _, _, _) => "link to {other} dropped"
+    (:added, _, some(now), _) => "added with {listed(Value.all, now)}"
+    (:removed, some(before), _, some(planned)) => {
+      edits = differing(before, planned)
+      yours = if edits.is_empty() { "" } else { "; yours has {listed(edits, planned)}" }
+      "removed, had {listed(Value.all, before)}{yours}"
+    }
+    (:altered, some(before), some(now), _) =>
+      "{differing(before, now).map(value => step(value, before, now)).join(", ")}; you removed it"
+    (:value(value), _, some(now), some(planned)) => {
+      yours = if change.is_conflict { "; yours is {value_text(value, planned)}" } else { "" }
+      "{step(value, was, now)}{yours}"
+    }
+    else => panic("the tables don't change while the box is open")
+  }
+}
+
+fn differing(one: Antenna, other: Antenna) -> List<Value> {
+  Value.all.filter(value => others.differ(value, one, other))
+}
+
+fn listed(values: [Value], antenna: Antenna) -> Text {
+  values.map(value => "{value.name} {value_text(value, antenna)}").join(", ")
+}
+
+fn step(value: Value, was: read Antenna?, now: Antenna) -> Text {
+  from = if was is some(before) { value_text(value, before) } else { "(new antenna)" }
+  "{value.name} {from} → {value_text(value, now)}"
+}
+
+fn value_text(value: Value, antenna: Antenna) -> Text {
+  match value {
+    :position => changes.position(antenna)
+    :code => changes.code(antenna)
+    :phases => changes.phases(antenna)
+  }
 }
 
 fn close_key(edit app: App) {

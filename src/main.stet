@@ -8,6 +8,7 @@ import system
 import terminal
 import extra/term_ui as ui
 import ./app { App }
+import ./field as fields
 import ./folder { OnDisk }
 import ./plan { Plan }
 import ./sheet
@@ -55,22 +56,16 @@ fn give_way(path: Path, plan: Plan) -> Text {
   "someone else changed plan.csv. Yours is in {name}."
 }
 
-// Returns false, with a warning, if field.csv can't be used.
-fn reread_field(path: Path, edit app: App) -> Bool {
-  field = folder.read_field(path) catch e {
+// Returns none, with a warning, if field.csv can't be used.
+fn read_field(path: Path, edit app: App) -> fields.Field? {
+  folder.read_field(path) catch e {
     app.warn(match e {
       folder.Unusable(problem) => problem.message
       io.Error(problem) => problem.unquoted()
     })
 
-    return false
+    return none
   }
-
-  if app.set_field(field) {
-    app.warn("field.csv has changed. Press s to write the list from it.")
-  }
-
-  true
 }
 
 // For when the program has to stop without asking. The planner didn't choose to save, so plan.csv
@@ -96,7 +91,7 @@ fn run_on_screen(path: Path, edit state: State) -> ui.Ending {
       view.show(
         edit draft.app,
         save: (edit app) => save(path, edit draft.on_disk, edit app),
-        reread_field: (edit app) => reread_field(path, edit app),
+        read_field: (edit app) => read_field(path, edit app),
       )
     })
   })

@@ -4,6 +4,7 @@ import extra/tui { Style }
 import ./app { App, Prompt }
 import ./details
 import ./dialogs
+import ./field { Field }
 import ./grid
 import ./plan { Plan }
 import ./reuse
@@ -14,9 +15,9 @@ pub const theme = ui.Theme {
   inactive_selection: Style { bold: true },
 }
 
-// `save` writes the files, and tells the app how that went. `reread_field` gives the app the table
-// that the crews have now, or warns and returns false.
-pub fn show(edit app: App, save: fn(edit App), reread_field: fn(edit App) -> Bool) {
+// `save` writes the files, and tells the app how that went. `read_field` returns the table that
+// the crews have now, or warns and returns none.
+pub fn show(edit app: App, save: fn(edit App), read_field: fn(edit App) -> Field?) {
   // A notice lasts until the next key.
   ui.intercept_keys(_ => {
     app.notice = none
@@ -33,9 +34,9 @@ pub fn show(edit app: App, save: fn(edit App), reread_field: fn(edit App) -> Boo
   if app.has_selection() { detail_panels(edit app) }
   notice_line(app)
   if app.prompt is some(prompt) {
-    prompt_line(edit app, prompt, reread_field)
+    prompt_line(edit app, prompt, read_field)
   } else {
-    commands(edit app, save, reread_field)
+    commands(edit app, save, read_field)
   }
 
   dialogs.show(edit app, save)
@@ -97,7 +98,7 @@ fn notice_line(app: App) {
   }
 }
 
-fn commands(edit app: App, save: fn(edit App), reread_field: fn(edit App) -> Bool) {
+fn commands(edit app: App, save: fn(edit App), read_field: fn(edit App) -> Field?) {
   claim before ui.quit() { last App.is_saved returned true }
 
   if not ui.has_focus("table") and ui.is_pressed(:escape, help: "back") { ui.focus("table") }
@@ -109,7 +110,11 @@ fn commands(edit app: App, save: fn(edit App), reread_field: fn(edit App) -> Boo
   if app.has_selection() and ui.is_pressed(:char('x')) { app.remove() }
   if ui.is_pressed(:char('u')) { app.undo() }
   if ui.is_pressed(:char('r')) { app.redo() }
-  if ui.is_pressed(:char('c'), help: "changes") and reread_field(edit app) { app.show_changes() }
+  if ui.is_pressed(:char('c'), help: "changes") and reread_field(edit app, read_field) {
+    app.show_changes()
+  }
+
+  if ui.is_pressed(:char('m')) and read_field(edit app) is some(field) { app.show_others(field) }
   if ui.is_pressed(:char('s'), help: "save") { save(edit app) }
   if ui.is_pressed(:char('?'), help: "keys") { app.dialog = :keys }
   if ui.is_pressed(:char('q'), help: "quit") {
@@ -119,8 +124,15 @@ fn commands(edit app: App, save: fn(edit App), reread_field: fn(edit App) -> Boo
   ui.key_help()
 }
 
+// Returns false if field.csv can't be used.
+fn reread_field(edit app: App, read_field: fn(edit App) -> Field?) -> Bool {
+  field = read_field(edit app) else return false
+  app.update_field(field)
+  true
+}
+
 // The input keeps the focus, even after Tab or a click, until it's entered or canceled.
-fn prompt_line(edit app: App, prompt: Prompt, reread_field: fn(edit App) -> Bool) {
+fn prompt_line(edit app: App, prompt: Prompt, read_field: fn(edit App) -> Field?) {
   title = match prompt {
     :cell => copy app.column.title
     :new_name => "Name of the new antenna"
@@ -132,7 +144,7 @@ fn prompt_line(edit app: App, prompt: Prompt, reread_field: fn(edit App) -> Bool
     if ui.text_input("typed", edit app.typed) {
       // Only an antenna that the crews don't have yet can be renamed.
       is_renaming = prompt is :cell and app.column is :name
-      if not is_renaming or reread_field(edit app) { app.enter() }
+      if not is_renaming or reread_field(edit app, read_field) { app.enter() }
     }
 
     ui.label(" Enter accept  Esc cancel", style: grid.faint, width: :fit)

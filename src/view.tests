@@ -1,6 +1,7 @@
 import ./clashes
 import ./folder { Project, Saved }
 import ./numbers
+import ./others
 import ./plan { Code, Pool }
 import ./samples { DrawnPlan, Rollout, build, phases_of }
 import ./sheet
@@ -21,13 +22,15 @@ const town = """
   Farm,0,5000,3,1-3,
   """
 
-type Desk { app: App, session: ui.Session }
+// `field` is what field.csv has.
+type Desk { app: App, field: Field, session: ui.Session }
 
 fn Desk.new(rows: Str = town, size: (Int, Int) = (80, 24), take pool: Pool = [1, 2, 3, 4]) -> Desk {
   plan = sheet.read(rows, :refuse) catch e { panic("{e.message}") }
   field = sheet.read_field(sheet.write(plan)) catch e { panic("{e.message}") }
   var desk = Desk {
     app: App.new(Project { field, plan, pool }),
+    field,
     session: ui.Session.new(size, theme),
   }
 
@@ -39,8 +42,11 @@ fn Desk.frame(edit self) -> tui.Frame {
   @session.render((edit provider) => with ui.View = edit provider {
     show(
       edit @app,
-      (edit app) => app.saved(Saved { field: app.field.value, jobs: 0, removed: [] }),
-      (edit _) => true,
+      (edit app) => {
+        changes_by_others = others.find(app.base.value, @field, app.current.plan).size
+        app.saved(Saved { field: @field, jobs: 0, removed: [], changes_by_others })
+      },
+      (edit _) => @field,
     )
   })
 }
@@ -49,6 +55,10 @@ fn Desk.frame(edit self) -> tui.Frame {
 fn Desk.press(edit self, keys: Str) -> Text {
   @session.send_keys(keys, uses_alt: false)
   @frame().text().lines().map(line => line.words().list().join(" ")).join("\n")
+}
+
+fn Desk.set_field(edit self, rows: Str) {
+  @field = sheet.read_field("{header}{rows}") catch e { panic("{e.message}") }
 }
 
 fn Desk.highlighted(edit self) -> Text { ui.highlighted_text(@frame()).trim() }
@@ -380,17 +390,24 @@ test "a plan that clashes is saved with a warning" {
 
 test "? lists the keys, which don't reach the table meanwhile" {
   var desk = Desk.new()
-  expect desk.press("?x").contains("undo, redo")
+  screen = desk.press("?x")
+  expect screen.contains("undo, redo") and screen.contains("m take in what others have changed")
   expect desk.press(escape).contains("Mill 0 0 1")
 }
 
-const any_key: List<Text> =
-  "{down} \x1b[A {left} {right} \r \r \t \x7f {escape} 1 2 4 Hill f n [ ] / a x u r c ? s q".split(
-    ' '
-  ).map(key => copy key)
+const any_key: List<Text> = "{down} \x1b[A {left} {right} \r \r \t \x7f {escape} 1 2 4 Hill f n [ ] / a x u r c m ? s q".split(
+  ' '
+).map(key => copy key)
 
-test "no keys lose the selection, spoil the counts or get past undo" (choices: List<u8>) {
+test "no keys lose the selection, spoil the counts or get past undo" (
+  choices: List<u8>,
+  is_field_changed: Bool,
+) {
   var desk = Desk.new()
+  if is_field_changed {
+    desk.set_field("Dock,600,0,2,2-4,Quay\nHill,0,0,2,1-3,\nQuay,0,0,2,1-5,Hill\n")
+  }
+
   for choice in choices.first_items(60) {
     _ = desk.press(any_key[Int(choice) % any_key.size])
     expect desk.app.has_selection() or desk.app.current.plan.size() == 0
@@ -403,7 +420,8 @@ test "no keys lose the selection, spoil the counts or get past undo" (choices: L
 
 test "a screen of any size can be drawn" (columns: u8, rows: u8) {
   var desk = Desk.new(size: (Int(columns), Int(rows)))
-  for keys in ["f", escape, "2", "\rc", escape, "?"] { _ = desk.press(keys) }
+  desk.set_field("Mill,5,0,7,1,\n")
+  for keys in ["f", escape, "2", "\rc", escape, "m", "\r?"] { _ = desk.press(keys) }
 }
 
 test "q asks first only if there's something to lose" {
@@ -436,4 +454,60 @@ test "just the codes that are missing or outside the pool are yellow" {
   var desk = Desk.new("{header}A,0,0,1,1,B\nB,0,0,9,1,C\nC,0,0,,1,\n")
   yellow = desk.frame().runs().flat_map(runs => runs).filter(run => run.style.color == :yellow)
   expect yellow.map(run => run.text.trim()) == ["9", "-"]
+}
+
+test "m says what each change is, conflicts first" {
+  rows = "A,0,0,1,1,B\nB,0,0,2,1,\nC,0,0,3,1,\nD,0,0,4,1,\nE,0,0,,1,\n"
+  var desk = Desk.new("{header}{rows}", size: (100, 30))
+  _ = desk.press("2\r/C\rx1\raN\r")
+  desk.set_field("A,5,6,4,1,N\nB,0,0,,1-2,\nC,0,0,9,2,\nN,0,0,7,1,\nZ,1,2,8,3,\n")
+  lines = [
+    "Conflicts, in which yours stays",
+    "A: code 1 → 4; yours is 2",
+    "D: removed, had position E 0 N 0, code 4, phases 1; yours has code 1",
+    "N: code (new antenna) → 7; yours is none",
+    "C: code 3 → 9, phases 1 → 2; you removed it",
+    "To take in",
+    "A: position E 0 N 0 → E 5 N 6",
+    "B: code 2 → none",
+    "B: phases 1 → 1 2",
+    "E: removed, had position E 0 N 0, code none, phases 1",
+    "Z: added with position E 1 N 2, code 8, phases 3",
+    "A: link to B dropped",
+    "A: link to N added",
+  ]
+  screen = desk.press("m")
+  parts = screen.lines().flat_map(line => line.split_text("│").list()).map(part => part.trim())
+  expect parts.filter(part => lines.any(line => line == part)) == lines
+  expect screen.contains("11 changes by others")
+  expect desk.press("\r")
+    .contains("Took in 7 changes. Kept yours in 4 conflicts. 2 antennas have no code.")
+}
+
+test "a long list of others' changes scrolls, and Esc changes nothing" {
+  var desk = Desk.new(header)
+  desk.set_field(List.filled_by(60, at => "N{at},0,0,1,1,\n").join(""))
+  expect not desk.press("m").contains("N59") and desk.press("\x1b[F").contains("N59: added")
+  expect desk.press(escape).contains("There are no antennas yet") and desk.app.is_saved()
+  expect desk.press("m\r").contains("Took in 60 changes.") and desk.app.prompt is none
+}
+
+test "the selected antenna stays selected when others' are taken in" {
+  var desk = Desk.new("{header}A,0,0,1,1,\nB,0,0,2,1,\nC,0,0,3,1,\n")
+  desk.set_field("B,0,0,2,1,\nC,0,0,3,1,\n")
+  expect desk.press("{down}m\r").contains("Clashes of B")
+  desk.set_field("")
+  expect desk.press("{down}m\r").contains("There are no antennas yet")
+}
+
+test "undo and redo take the base along" {
+  var desk = Desk.new("{header}A,0,0,1,1,\n")
+  desk.set_field("A,0,0,3,1,\n")
+  expect desk.press("2\rsm\r").contains("Antennas (unsaved)")
+  expect desk.press("um").contains("A: code 1 → 3; yours is 2") and desk.app.is_saved()
+  expect desk.press("{escape}rm").contains("field.csv has no changes by others.")
+
+  // The crews set my code, and a save makes that the base. Redo comes back to that one.
+  desk.set_field("A,0,0,2,1,\n")
+  expect desk.press("sur4\rm").contains("field.csv has no changes by others.")
 }
