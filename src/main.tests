@@ -455,9 +455,16 @@ fn expect_notice(program: HostProcess, keys: Str, expected: Str) {
   expect notice(program) == expected
 }
 
+fn put_field(rows: Str) { write_file("town/field.csv", "{header}{rows}") }
+
+fn expect_files(plan_rows: Str, jobs: Str) {
+  expect read_file("town/plan.csv") == "{header}{plan_rows}"
+  expect read_file("town/changes.csv") == "{no_jobs}{jobs}"
+}
+
 const stale = "changes.csv doesn't match the plan. Press s to write it."
 
-test "the start and each save warn of a change by others" with scenarios {
+test "the start and each save warn of a change by others, until it's taken in" with scenarios {
   in_town(() => {
     var program = start_on(pair)
     press(program, "9\rs", "Saved")
@@ -476,6 +483,11 @@ test "the start and each save warn of a change by others" with scenarios {
 
     program = start_on(theirs)
     expect notice(program) == warning
+    press(program, "m", "N: added")
+    expect_notice(program, "\r", "Took in 1 change. Clashes remain in phase 1.")
+    press(program, "\x1b[B", "confused by A and N")
+    press(program, "s", "Saved")
+    expect_files(theirs.replace("A,0,0,1", "A,0,0,9"), "1,A,set code,1,9\n")
   })
 }
 
@@ -490,7 +502,7 @@ test "a job that the crews have done is in the base from the next start or save"
       program = start_on(done)
       expect notice(program) == stale
     } else {
-      write_file("town/field.csv", "{header}{done}")
+      put_field(done)
       expect_notice(program, "s", "Saved, with 0 jobs in changes.csv. field.csv has changed.")
     }
 
@@ -514,5 +526,107 @@ test "an edit of plan.csv by hand is mine, and a new column in field.csv is noth
     expect notice(second) == stale
     write_file("town/field.csv", "{header}{pair}".replace("\n", ",mast\n"))
     expect_notice(second, "s", "Saved, with 3 jobs in changes.csv. The list removes 1 antenna: B.")
+  })
+}
+
+const no_changes = "field.csv has no changes by others."
+
+test "others' values are taken in, mine wins a conflict, and u undoes it all" with scenarios {
+  in_town(() => {
+    program = start_on(pair)
+    theirs = "A,50,0,4,1,B\nB,100,0,600,1 2,A\n"
+    put_field(theirs)
+    press(program, "9\rm", "4 changes by others")
+    expect screen(program)
+        .lines()
+        .first_where(line => line.contains("→"))
+        ?.contains("A: code 1 → 4; yours is 9")
+      == true
+    expect_notice(program, "\r", "Took in 3 changes. Kept yours in 1 conflict.")
+    expect_notice(program, "s", "Saved, with 1 job in changes.csv.")
+    expect_files("A,50,0,9,1,B\nB,100,0,600,1 2,A\n", "1,A,set code,4,9\n")
+    expect notice(start_on(theirs)) == ""
+
+    warning = "field.csv has 4 changes by others. Press m."
+    expect_notice(program, "us", "Saved, with 4 jobs in changes.csv. {warning}")
+    expect read_file("town/plan.csv") == "{header}A,0,0,9,1,B\nB,100,0,2,1,A\n"
+    expect notice(start_on(theirs)) == warning
+  })
+}
+
+test "an antenna that others removed goes, unless I've changed it" with scenarios {
+  in_town(() => {
+    program = start_on(pair)
+    put_field("A,0,0,1,1,B\n")
+    if each(false, true) {
+      expect_notice(program, "\x1b[B5\rm\r", "Kept yours in 1 conflict.")
+      press(program, "s", "Saved")
+      expect read_file("town/plan.csv") == "{header}A,0,0,1,1,B\nB,100,0,5,1,A\n"
+    } else {
+      expect_notice(program, "m\r", "Took in 1 change.")
+      press(program, "s", "Saved")
+      expect_files("A,0,0,1,1,\n", "1,A,drop neighbor,B,\n")
+    }
+  })
+}
+
+test "taking in only conflicts leaves the plan, but is an edit" with scenarios {
+  in_town(() => {
+    program = start_on(pair)
+    press(program, "aN\r5\r/B\rxs", "Saved")
+    mine = read_file("town/plan.csv")
+    theirs = "A,0,0,1,1,B\nB,100,0,3,1,A\nN,0,0,6,1,\n"
+    put_field(theirs)
+    expect_notice(program, "m\r", "Kept yours in 2 conflicts.")
+    expect screen(program).contains("(unsaved)")
+    expect_notice(program, "m", no_changes)
+    press(program, "s", "Saved")
+    expect read_file("town/plan.csv") == mine and notice(start_on(theirs)) == ""
+  })
+}
+
+test "a link that others listed at one end is taken in at both" with scenarios {
+  in_town(() => {
+    program = start_on("{pair}C,200,0,3,1,\n")
+    put_field("A,0,0,1,1,\nB,100,0,2,1,C\nC,200,0,3,1,\n")
+    expect_notice(program, "m\r", "Took in 2 changes.")
+    press(program, "s", "Saved")
+    expect_files("A,0,0,1,1,\nB,100,0,2,1,C\nC,200,0,3,1,B\n", "1,C,add neighbor,,B\n")
+  })
+}
+
+test "where no base is kept, it's field.csv as it is at the start" with scenarios {
+  in_town(() => {
+    write_file("town/plan.csv", "{header}A,0,0,1,1-8,\n")
+    expect_notice(start_on("A,0,0,2,1-8,\nN,50,50,7,1,\n"), "m", no_changes)
+  })
+}
+
+test "Enter takes in the field.csv that was shown, and not a later one" with scenarios {
+  in_town(() => {
+    program = start_on(pair)
+    put_field("A,0,0,4,1,B\nB,100,0,2,1,A\n")
+    press(program, "m", "A: code 1 → 4")
+    put_field("A,0,0,4,1,B\nB,100,0,5,1,A\n")
+    expect_notice(program, "\r", "Took in 1 change.")
+    press(program, "s", "field.csv has changed. field.csv has 1 change")
+    expect_files("A,0,0,4,1,B\nB,100,0,2,1,A\n", "1,B,set code,5,2\n")
+  })
+}
+
+test "m fails while field.csv has a mistake" with scenarios {
+  in_town(() => {
+    program = start_on(pair)
+    put_field("A,0,0,x,1,\n")
+    expect_notice(program, "m", "field.csv, line 2: A code is a whole number from 0 to 65535.")
+  })
+}
+
+test "an m with nothing to list leaves the save to say that field.csv changed" with scenarios {
+  in_town(() => {
+    program = start_on(pair)
+    put_field("A,0,0,9,1,B\nB,100,0,2,1,A\n")
+    expect_notice(program, "9\rm", no_changes)
+    expect_notice(program, "s", "Saved, with 0 jobs in changes.csv. field.csv has changed.")
   })
 }
