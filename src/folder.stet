@@ -1,5 +1,8 @@
 // A project's folder, and the files in it.
+part paired
+
 import file_changes { Snapshot }
+import file_details
 import io
 import ./changes
 import ./field { Field }
@@ -68,7 +71,7 @@ pub fn read_field(folder: Path) -> Field {
 
 // Returns none if no base is kept, or it's a copy of `field`.
 fn read_base(folder: Path, field: Field) -> Field? {
-  text = try read_if_there(folder, "base.csv")
+  text = try kept_base(folder)
   if text == field.text { none } else { parse_field("base.csv", text) }
 }
 
@@ -115,15 +118,29 @@ pub data Saved { field: Field, jobs: Size, removed: List<Text>, changes_by_other
 // Writes plan.csv and base.csv, and then changes.csv. Fails with `changed`, and writes nothing, if
 // someone else has changed plan.csv.
 pub fn save(folder: Path, edit on_disk: Frozen<OnDisk>, plan: Plan, base: Field) -> Saved {
-  claim never uses files except [files.read, take_turn, Snapshot.replace_if_unchanged, io.save]
+  claim never uses files except [
+    files.read,
+    take_turn,
+    settle,
+    Snapshot.replace_if_unchanged,
+    replace_with_base,
+    io.save,
+  ]
 
   // plan.csv is only replaced if it still holds what this program last read or wrote.
   claim before Snapshot.replace_if_unchanged(seen, _, written, _) {
     (old on_disk).value.has(seen) and written == sheet.write(plan).bytes
   }
 
+  claim before replace_with_base(_, seen, written, _) {
+    (old on_disk).value.has(seen) and written == sheet.write(plan).bytes
+  }
+
   // The list is only written once its plan has been, and a save only succeeds with both.
-  claim before io.save(_, _, _) { Snapshot.replace_if_unchanged returned _ }
+  claim before io.save(_, _, _) {
+    Snapshot.replace_if_unchanged returned _ or replace_with_base returned _
+  }
+
   claim if succeeds { io.save returned _ }
 
   // The list starts from the table that the crews have now, and not from one that was read earlier.
@@ -169,9 +186,15 @@ fn write_plan(folder: Path, edit on_disk: Frozen<OnDisk>, plan: Plan, base: Fiel
   path: Path = "{folder}/plan.csv"
   found = file_changes.snapshot(path)
   if not on_disk.value.has(found) { fail io.error(path, :changed) }
+  settle(folder)
+  is_base_kept = file_changes.snapshot("{folder}/base.csv") == Snapshot { bytes: base.text.bytes }
   on_disk = Frozen.of([found, Snapshot { bytes }])
-  found.replace_if_unchanged(path, bytes)
-  io.save("{folder}/base.csv", base.text)
+  if is_base_kept {
+    found.replace_if_unchanged(path, bytes)
+  } else {
+    replace_with_base(folder, found, bytes, base.text)
+  }
+
   on_disk = Frozen.of([Snapshot { bytes }])
 }
 

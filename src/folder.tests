@@ -101,7 +101,7 @@ test "after a power cut the plan is whole, and a list that doesn't match it is n
   var on_disk = Frozen.of(opened)
   _ = save("town", edit on_disk, project.plan, project.field)
 
-  Disk.power_loss_after = each(0..20)
+  Disk.power_loss_after = each(0..40)
   is_saved = (save("town", edit on_disk, recoded(project), project.field).jobs catch _ { 0 }) == 1
   Disk.restart(each(0..10))
 
@@ -118,7 +118,7 @@ test "a save works the second time, wherever the disk failed the first" {
   (project, opened) = open("town")
   var on_disk = Frozen.of(opened)
 
-  Disk.failing_changes = [each(0..20)]
+  Disk.failing_changes = [each(0..40)]
   _ = save("town", edit on_disk, recoded(project), project.field).jobs catch _ { 0 }
   Disk.failing_changes = []
 
@@ -189,7 +189,7 @@ test "a save works again after the disk went away in the middle of one" {
   (project, opened) = open("town")
   var on_disk = Frozen.of(opened)
 
-  go_away_after(each(0..60))
+  go_away_after(each(0..=120))
   _ = save("town", edit on_disk, recoded(project), project.field).jobs catch _ { 0 }
   Disk.failing_calls = []
 
@@ -200,7 +200,7 @@ test "a save works again after the disk went away in the middle of one" {
 fn go_away_after(calls: Int) { Disk.failing_calls = [calls] + List.filled(100, 0) }
 
 // `calls` is how many of a save's calls work before the disk goes away.
-type Calls = Int where 0 <= it <= 60
+type Calls = Int where 0 <= it <= 120
 data Attempt { code: Few, calls: Calls }
 
 test "after any failed saves, one is refused just if someone else has written" (
@@ -265,4 +265,98 @@ test "a mistake in base.csv only matters while there's a plan.csv" {
   expect open("town").0.base is none
   put("plan.csv", header)
   expect open("town") fails Unusable { message: "base.csv, line 1: There's no column called name." }
+}
+
+// Others keep moving A. Each of these tables is a plan, and the base that it was made from.
+fn moved(east: Few) -> Text { "{header}A,{east},0,1,1,\n" }
+
+// The field has moved on again, so a save keeps the base that it's given.
+fn start_moves() -> Frozen<OnDisk> {
+  put("field.csv", "{header}A,99,0,1,1,\n")
+  put("plan.csv", moved(0))
+  put("base.csv", moved(0))
+  Frozen.of(open("town").1)
+}
+
+// Returns whether the save worked.
+fn save_moved(edit on_disk: Frozen<OnDisk>, east: Few) -> Bool {
+  (plan, base) = (sheet.read(moved(east), :refuse), sheet.read_field(moved(east)))
+  (save("town", edit on_disk, plan, base) catch _ { none }) is not none
+}
+
+// Returns where the plan has A, which mustn't look like the planner's edit.
+fn east_with_its_base() -> Int {
+  (found, _) = open("town")
+  expect found.base?.antennas.get(0)?.east == found.plan.antennas[0].east
+  found.plan.antennas[0].east
+}
+
+fn edit_by_hand() {
+  text = io.read_text("town/plan.csv")
+  put("plan.csv", "{text}B{text.size},0,0,2,1,\n")
+}
+
+test "after a power cut the plan has its own base, even once it's edited by hand" {
+  var on_disk = start_moves()
+  changes = each(0..=40)
+  Disk.power_loss_after = changes
+  is_saved = save_moved(edit on_disk, 1)
+  Disk.restart(each(0..10))
+
+  east = east_with_its_base()
+  if changes == 40 { expect is_saved }
+  if is_saved { expect east == 1 }
+  edit_by_hand()
+  expect east_with_its_base() == east
+}
+
+type Trouble = one_failure | lost_disk | power_cut
+data Move { east: Few, calls: Calls, trouble: Trouble, seed: u8, is_edited: Bool }
+
+test "however many saves fail or are cut short, the plan has its own base" (moves: List<Move>) {
+  var on_disk = start_moves()
+  for move in moves.first_items(8) {
+    match move.trouble {
+      :one_failure => Disk.failing_calls = [move.calls]
+      :lost_disk => go_away_after(move.calls)
+      :power_cut => Disk.power_loss_after = move.calls / 4
+    }
+
+    is_saved = save_moved(edit on_disk, move.east)
+    (Disk.failing_calls, Disk.power_loss_after) = ([], -1)
+    if move.trouble is :power_cut { Disk.restart(Int(move.seed)) }
+    if move.is_edited { edit_by_hand() }
+    if move.is_edited or move.trouble is :power_cut { on_disk = Frozen.of(open("town").1) }
+    east = east_with_its_base()
+    if is_saved { expect east == move.east }
+  }
+
+  expect save_moved(edit on_disk, 1) and east_with_its_base() == 1
+  expect not io.list_names("town").any(name => name.contains("-draft-"))
+}
+
+test "a plan.csv that's read-only isn't replaced, with or without a new base" {
+  var on_disk = start_moves()
+  file_details.chmod("town/plan.csv", 0o444)
+  expect not save_moved(edit on_disk, each(0, 1)) and east_with_its_base() == 0
+}
+
+test "plan.csv keeps its mode, and stays a link, with or without a new base" {
+  var on_disk = start_moves()
+  io.rename("town/plan.csv", "town/spring.csv")
+  file_details.chmod("town/spring.csv", 0o660)
+  file_details.make_symlink(each("spring.csv", "/here/town/spring.csv"), "town/plan.csv")
+  east = each(0, 1)
+  expect save_moved(edit on_disk, east) and io.read_text("town/spring.csv") == moved(east)
+  expect io.is_same_file("town/plan.csv", "town/spring.csv")
+  expect file_details.metadata("town/spring.csv", true)?.mode == 0o660
+}
+
+test "plan.csv may be a link to a file that isn't there yet" {
+  put("field.csv", moved(0))
+  file_details.make_symlink("spring.csv", "town/plan.csv")
+  var on_disk = Frozen.of(open("town").1)
+  (project, _) = open("town")
+  _ = save(each<Path>("town", "town/", "/here/town"), edit on_disk, project.plan, project.field)
+  expect io.read_text("town/spring.csv") == moved(0)
 }

@@ -630,3 +630,30 @@ test "an m with nothing to list leaves the save to say that field.csv changed" w
     expect_notice(program, "s", "Saved, with 0 jobs in changes.csv. field.csv has changed.")
   })
 }
+
+// `has_saved` can miss a notice that's drawn over an earlier one.
+fn try_to_save(program: HostProcess, edits: Str) {
+  program.type_text("{edits}s")
+  expect becomes_true(1m, () => ["Saved,", "Not saved"].any(word => screen(program).contains(word)))
+}
+
+test "whoever wins when two saves overlap, others' changes are taken in or warned of"
+    with scenarios {
+  set_time_limit(120s)
+  in_town(() => {
+    slow = start()
+    press(slow, "7\rs", "Saved")
+    theirs = "Mill,0,0,1,1,Dock\nDock,700,0,1,1,Mill\n"
+    put_field(theirs)
+    press(slow, "m\r", "Took in 1 change.")
+    _ = sim.pause_at_file_operation(
+      each(1..=file_operations),
+      3s,
+      () => try_to_save(slow, ""),
+      _ => try_to_save(start(), "8\r"),
+    )
+
+    is_taken_in = read_file("town/plan.csv")?.contains("Dock,700") == true
+    expect notice(start_on(theirs)).contains("1 change by others") != is_taken_in
+  })
+}
