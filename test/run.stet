@@ -105,10 +105,30 @@ fn follow_the_field(terminal: net.Conn, edit screen: tui.Pane) {
     terminal,
     edit screen,
     "s",
-    "9 jobs in changes.csv. field.csv has changed. The list removes",
+    "9 jobs in changes.csv. field.csv has changed. field.csv has 1 change",
   )
+  if not screen.frame(0).text().contains("The list removes") { panic("there's no warning") }
   if io.read_text("changes.csv").count("drop neighbor,S0-0,") != 8 {
     panic("the change list is wrong")
+  }
+
+  // The stray antenna has the corner's 8 links, which only it lists.
+  press(terminal, edit screen, "m", "Stray: added")
+  press(terminal, edit screen, "\r", "Took in 1 change.")
+  press(terminal, edit screen, "s", "Saved, with 16 jobs")
+}
+
+// Others change every code and the last phases, then replace every antenna, then drop every link.
+fn take_in_everything(terminal: net.Conn, edit screen: tui.Pane) {
+  press(terminal, edit screen, "", "Clashes of S0-0")
+  recoded = network((column, row) => "{100 + column % 5 + row % 5 * 5},1-5")
+  renamed = recoded.replace("S", "T")
+  unlinked = renamed.lines().map(line => line.cut(' ').0).join("\n")
+  for (field, count) in [(recoded, "50,001"), (renamed, "100,000"), (unlinked, "593,268")] {
+    io.save("field.csv", field)
+    press(terminal, edit screen, "m", "{count} changes by others")
+    press(terminal, edit screen, "\r", "Took in {count} changes.")
+    press(terminal, edit screen, "s", "Saved, with 0 jobs")
   }
 }
 
@@ -118,10 +138,15 @@ fn start_planning(terminal: net.Conn, edit screen: tui.Pane) {
   press(terminal, edit screen, "/S125-100\r", "Clashes of S125-100")
   press(terminal, edit screen, "f\r", "now has code 1")
   press(terminal, edit screen, "s", "Clashes remain in phases 1-99.")
+  io.save("field.csv", io.read_text("field.csv").replace("\nS0-0,0,0,0,", "\nS0-0,0,0,2,"))
+  press(terminal, edit screen, "m", "S0-0: code 0 → 2")
+  press(terminal, edit screen, "\r", "Took in 1 change.")
+  press(terminal, edit screen, "s", "Saved, with 1 job")
 }
 
 fn main() {
   with_table(network(nearly_planned), use_each_command)
   with_table(network(nearly_planned), follow_the_field)
+  with_table(network(nearly_planned), take_in_everything)
   with_table(network((_, _) => "0,1-99"), start_planning)
 }
