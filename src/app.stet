@@ -336,6 +336,9 @@ pub fn App.show_others(edit self, take field: Field) {
 
 // Takes in the changes that `show_others` has listed.
 pub fn App.take_in(edit self, shown: [others.Change]) {
+  claim @current.plan == others.take_in((old @base).value, (old @field).value, old @current.plan)
+  claim @base == old @field and @field == old @field and not @is_saved()
+
   selected = copy @current.plan.antennas.get(@row)?.name
   plan = others.take_in(@base.value, @field.value, @current.plan)
   counts = clashes.count_by_phase(plan)

@@ -3,6 +3,7 @@ part crews
 
 import csv
 import ./field { Field }
+import ./others
 import ./plan { Antenna, Phase, Plan, Row, max_phase }
 import ./sheet
 

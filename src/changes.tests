@@ -1,7 +1,6 @@
 import io
 import system { FakeDisk }
 import ./folder
-import ./others
 import ./samples { DrawnPlan, Rollout, build, name_of, phases_of }
 
 with Fs, Disk, FileInfo, FileControl = FakeDisk.new()

@@ -157,6 +157,31 @@ pub proof fn just_the_rest_is_listed(
   }
 }
 
+// The crews' own work, up to any phase, is never taken for someone else's.
+pub proof fn crews_are_not_others(
+  base: Field,
+  plan: Plan,
+  phase: Phase,
+  now: Field,
+  change: others.Change,
+) {
+  spec jobs = between(base, plan)
+  spec far_end = if change.kind is :link_added(end) | :link_dropped(end) {
+    end
+  } else {
+    change.antenna
+  }
+
+  claim if is_as_left(base, plan, jobs, phase, now, change.antenna)
+      and is_as_left(base, plan, jobs, phase, now, far_end) {
+    not others.is_change(base, now, plan, change)
+  }
+
+  jobs_done(base, plan, phase, change.antenna)
+  links_listed(base, plan, phase, change.antenna, far_end)
+  links_listed(base, plan, phase, far_end, change.antenna)
+}
+
 // Which of an antenna's jobs are done when `phase` begins, apart from those for its neighbors.
 proof fn jobs_done(field: Field, plan: Plan, phase: Phase, name: Text) {
   spec jobs = between(field, plan)

@@ -51,6 +51,8 @@ pub fn Field.listed(self, name: Str) -> [Text] {
 
 // The table has a link if either end lists the other.
 pub fn Field.are_neighbors(self, one: Str, other: Str) -> Bool {
+  claim result == (@lists(one, other) or @lists(other, one))
+
   @listed(one).any(name => name == other) or @listed(other).any(name => name == one)
 }
 

@@ -157,6 +157,18 @@ pub fn save(folder: Path, edit on_disk: Frozen<OnDisk>, plan: Plan, base: Field)
     }
   }
 
+  // It counts others' changes in that table, which only becomes the base if it has none.
+  claim if succeeds {
+    any read_field(_) returned now {
+      result.changes_by_others == others.find(base, now, plan).size
+    }
+  }
+
+  claim before write_plan(_, _, _, kept) {
+    kept == base
+      or any read_field(_) returned now { kept == now and others.find(base, now, plan).is_empty() }
+  }
+
   _turn = take_turn(folder)
   field = read_field(folder) catch e {
     // A mistake in field.csv mustn't keep the planner's work off the disk.

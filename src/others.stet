@@ -32,9 +32,13 @@ spec fn has_link(table: Field, one: Text, other: Text) -> Bool {
 
 // Whether others have made this change, and it's a conflict just if it says so.
 pub spec fn is_change(base: Field, field: Field, plan: Plan, change: Change) -> Bool {
+  is_own_change(base, field, plan, change) or is_link_change(base, field, plan, change)
+}
+
+// A change to the antenna itself, and not to a link.
+spec fn is_own_change(base: Field, field: Field, plan: Plan, change: Change) -> Bool {
   name = change.antenna
   is_antenna_change(in_field(base, name), in_field(field, name), named(plan, name), change)
-    or is_link_change(base, field, plan, change)
 }
 
 spec fn is_antenna_change(was: Antenna?, theirs: Antenna?, mine: Antenna?, change: Change) -> Bool {
@@ -85,6 +89,14 @@ spec fn is_common_pair(field: Field, plan: Plan, first: Text, second: Text) -> B
     and a < b
 }
 
+spec fn is_between(change: Change, one: Str, other: Str) -> Bool {
+  match change.kind {
+    :link_added(end) | :link_dropped(end) =>
+      change.antenna == one and end == other or change.antenna == other and end == one
+    else => false
+  }
+}
+
 // Returns the changes by others, conflicts first.
 pub fn find(base: Field, field: Field, plan: Plan) -> List<Change> {
   claim every change: Change { result.has(change) == is_change(base, field, plan, change) }
@@ -97,12 +109,37 @@ pub fn find(base: Field, field: Field, plan: Plan) -> List<Change> {
 }
 
 fn antenna_changes(base: Field, field: Field, mine: Indexed) -> List<Change> {
+  proved require mine.is_complete()
+  claim every change: Change {
+    result.has(change) == is_own_change(base, field, mine.plan, change)
+  }
+
+  claim result.all_distinct(change => change)
+
   var found = List<Change>()
-  for antenna in mine.plan.antennas {
+  for at, antenna in mine.plan.antennas {
+    invariant every change: Change {
+      found.has(change)
+        == (is_own_change(base, field, mine.plan, change)
+          and mine.plan.find(change.antenna) is some(row)
+          and row < at)
+    }
+
+    invariant found.all_distinct(change => change)
+
     found += to_planned(base.get(antenna.name), field.get(antenna.name), antenna.value)
   }
 
-  for antenna in field.antennas {
+  for at, antenna in field.antennas {
+    invariant every change: Change {
+      found.has(change)
+        == (is_own_change(base, field, mine.plan, change)
+          and (mine.plan.find(change.antenna) is not none
+            or field.find(change.antenna) is some(row) and row < at))
+    }
+
+    invariant found.all_distinct(change => change)
+
     if not mine.rows.has(antenna.name) {
       found += to_unplanned(base.get(antenna.name), antenna.value)
     }
@@ -112,6 +149,13 @@ fn antenna_changes(base: Field, field: Field, mine: Indexed) -> List<Change> {
 }
 
 fn to_planned(was: read Antenna?, theirs: read Antenna?, mine: Antenna) -> List<Change> {
+  claim every change: Change {
+    result.has(change)
+      == (change.antenna == mine.name and is_antenna_change(was, theirs, mine, change))
+  }
+
+  claim result.all_distinct(change => change)
+
   now = theirs else {
     before = was else return []
     return [Change { antenna: mine.name, kind: :removed, is_conflict: mine != before }]
@@ -127,6 +171,13 @@ fn to_planned(was: read Antenna?, theirs: read Antenna?, mine: Antenna) -> List<
 }
 
 fn to_unplanned(was: read Antenna?, theirs: Antenna) -> List<Change> {
+  claim every change: Change {
+    result.has(change)
+      == (change.antenna == theirs.name and is_antenna_change(was, theirs, none, change))
+  }
+
+  claim result.size <= 1
+
   before = was else return [Change { antenna: theirs.name, kind: :added }]
   if theirs == before { return [] }
   [Change { antenna: theirs.name, kind: :altered, is_conflict: true }]
@@ -147,11 +198,36 @@ fn is_edited(value: Value, was: read Antenna?, now: Antenna) -> Bool {
 
 // A link can only have changed if one of its ends lists something else now, which few do.
 fn link_changes(base: Field, field: Field, mine: Indexed) -> Set<Change> {
+  proved require mine.is_complete()
+  claim every change: Change {
+    result.has(change) == is_link_change(base, field, mine.plan, change)
+  }
+
   var found = Set<Change>()
-  for antenna in mine.plan.antennas {
+  for at, antenna in mine.plan.antennas {
+    invariant every change in found { is_link_change(base, field, mine.plan, change) }
+    invariant every change: Change, one: Text, other: Text {
+      if is_link_change(base, field, mine.plan, change)
+          and is_between(change, one, other)
+          and base.lists(one, other) != field.lists(one, other)
+          and mine.plan.find(one) is some(row)
+          and row < at {
+        found.has(change)
+      }
+    }
+
     (had, has) = (base.listed(antenna.name), field.listed(antenna.name))
     if had == has { continue }
-    for other in had + has {
+    names = had + has
+    spec earlier = found
+    for place, other in names {
+      invariant every change: Change {
+        found.has(change)
+          == (earlier.has(change)
+            or is_link_change(base, field, mine.plan, change)
+              and any done in names[..place] { is_between(change, antenna.name, done) })
+      }
+
       if link_change(base, field, mine, antenna.name, other) is some(change) { found.add(change) }
     }
   }
@@ -160,6 +236,12 @@ fn link_changes(base: Field, field: Field, mine: Indexed) -> Set<Change> {
 }
 
 fn link_change(base: Field, field: Field, mine: Indexed, one: Str, other: Str) -> Change? {
+  proved require mine.is_complete()
+  claim every change: Change {
+    (result == change)
+      == (is_link_change(base, field, mine.plan, change) and is_between(change, one, other))
+  }
+
   is_linked = field.are_neighbors(one, other)
   if is_linked == base.are_neighbors(one, other) { return none }
   if field.find(one) is none or field.find(other) is none { return none }
