@@ -177,7 +177,6 @@ pub proof fn crews_are_not_others(
     not others.is_change(base, now, plan, change)
   }
 
-  jobs_done(base, plan, phase, change.antenna)
   links_listed(base, plan, phase, change.antenna, far_end)
   links_listed(base, plan, phase, far_end, change.antenna)
 }

@@ -184,7 +184,6 @@ fn Draft.copy_links(edit self, from: Plan) {
   }
 
   for row, antenna in from.antennas {
-    invariant identical(@plan.antennas, (old @plan).antennas)
     invariant every a: Text, b: Text {
       are_linked(@plan, a, b)
         == (are_linked(old @plan, a, b)
