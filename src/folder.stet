@@ -179,7 +179,7 @@ pub fn save(folder: Path, edit on_disk: Frozen<OnDisk>, plan: Plan, base: Field)
   changes_by_others = others.find(base, field, plan).size
   write_plan(folder, edit on_disk, plan, if changes_by_others > 0 { base } else { field })
   list = changes.between(field, plan)
-  check_apart(folder, "changes.csv", ["field.csv", "pool.txt", "plan.csv"])
+  check_apart(folder, "changes.csv", ["field.csv", "pool.txt", "plan.csv", "base.csv"])
   io.save("{folder}/changes.csv", changes.to_csv(list))
   removed = changes.removed(list)
   prove every name: Text {

@@ -360,3 +360,12 @@ test "plan.csv may be a link to a file that isn't there yet" {
   _ = save(each<Path>("town", "town/", "/here/town"), edit on_disk, project.plan, project.field)
   expect io.read_text("town/spring.csv") == moved(0)
 }
+
+test "a link to base.csv is refused even if the save itself makes that file" {
+  put("field.csv", moved(0))
+  name = each("plan.csv", "changes.csv")
+  file_details.make_symlink("base.csv", "town/{name}")
+  var on_disk = Frozen.of(open("town").1)
+  expect not save_moved(edit on_disk, 1)
+  expect io.read_text("town/plan.csv") == moved(1)
+}

@@ -36,6 +36,7 @@ fn replace_with_base(folder: Path, seen: Snapshot, plan: [u8], base: Str) {
   io.stage("{folder}/base.csv", base.bytes, at: "{folder}/{base_name}")
   if file_changes.snapshot(path) != seen { fail io.error(path, :changed) }
   io.rename("{folder}/{plan_name}", target)
+  check_apart(folder, "base.csv", ["plan.csv"])  // A link that led nowhere may lead there now.
   io.rename("{folder}/{base_name}", "{folder}/base.csv")
 }
 
