@@ -76,8 +76,8 @@
   they fail, though a save still writes plan.csv and the base. pool.txt is only read at the start.
 - A save is refused if a link makes plan.csv, base.csv or changes.csv the same file as another of
   the five.
-- A save is only refused over someone else's plan.csv. If theirs changed just the base, mine replaces
-  it, and the conflicts that they had settled are listed again.
+- A save is only refused over someone else's plan.csv. If theirs changed just the base, mine
+  replaces it, and the conflicts that they had settled are listed again.
 - Planners' saves take turns, on one machine and a disk with locks. One fails after a wait of 10 s.
 - Each save whose list removes antennas warns of it. It names up to three, in the list's order, and
   counts the rest. This follows the warnings about field.csv, and comes before those about clashes
@@ -86,4 +86,5 @@
 - After a save fails, the plan counts as unsaved until one works, even if the edits are undone.
 - If changes.csv doesn't match the two tables, the program says so when it starts.
 - If unsaved work can't be set aside when the program is stopped, it's printed.
-- The top line hides no phase's count while all fit. Otherwise it starts three before the chosen one.
+- The top line hides no phase's count while all fit. Otherwise it starts three before the chosen
+  one.
