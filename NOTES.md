@@ -1,11 +1,7 @@
 # Notes
 
 ## Open questions
-1. Should work that's set aside keep its own base? For now an unsaved-N.csv that's renamed plan.csv
-   counts as an edit by hand, against the base of the last save. If that save took in changes that
-   the renamed plan lacks, the list undoes them, and there's no warning of changes by others.
-2. Is a link a conflict if the base lacks one of its antennas? The ticket only says that of values.
-   For now, if others and I both added N, a link that only they gave it is taken in.
+None.
 
 ## Rules that must always hold
 1. Every clash is shown, in each phase in which it happens, and in no other.
@@ -23,10 +19,21 @@
 9. If the crews do the list from the base up to any phase, and nobody else touches the field,
    there's no change by others.
 10. A save that fails or is cut short never makes others' changes look like my edits.
+11. `g` changes nothing in my plan but the codes of antennas that had none.
+12. Each antenna that `g` names or counts as left really has no free code.
 
 ## Other rules
 - A reuse distance is a straight line, rounded down. Codes that tie are listed from the lowest.
 - The list of free codes starts at the best one, each time that it's opened and for each antenna.
+- `g` goes down the table, and gives each antenna without a code the one that `f` would then put
+  first. It never takes a code back, so an antenna can be left that another order would have coded.
+- While the table is narrowed, `g` only codes and counts the antennas that operate in that phase.
+  Their codes are still free in every phase.
+- `g` is one unsaved edit, or none if it gives no code. Undoing or redoing it selects the antenna
+  that was selected when it was pressed.
+- `g` says how many antennas it coded, if any, and then warns of those that are left. It names up to
+  three, in the table's order, and selects the first. If none is left, the selection stays. With
+  nothing to do, it says that every antenna has a code, or every one in that phase.
 - A pair has one clash for being neighbors, and one for each common neighbor that it confuses.
 - An antenna without a code clashes with nothing, but can be confused.
 - An antenna that's switched off can't be confused. So a code can be free even though it's used
@@ -42,6 +49,7 @@
 - The list is measured from field.csv, so it lasts from one sitting to the next.
 - The base is the field.csv that my plan was made from. Where none is kept, it's field.csv as it is
   at the start. Whatever differs between it and my plan is my edit, even one made by hand.
+- Work that's set aside has no base of its own. Renamed plan.csv, it counts as an edit by hand.
 - field.csv becomes the base if it has no changes by others at the start or at a save, and when I
   take its changes in. Only a save keeps the base for later sittings.
 - Each of these is one change by others:
@@ -55,6 +63,8 @@
 - It's a conflict instead if I changed that value too, or the base lacks its antenna. So is an
   antenna that one side removed while the other changed any of its values. Mine stays, an antenna
   with its links, and the list undoes theirs.
+- A link is never a conflict, even if the base lacks one of its antennas. If others and I both added
+  N, a link that only they gave it is taken in.
 - Nothing is taken in without `m`, which lists the conflicts first. Enter takes all in, from the
   field.csv that was shown, as one unsaved edit, even if all are conflicts. It gives both counts,
   and then a save's warnings about clashes and missing codes. The selected antenna stays selected.
