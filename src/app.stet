@@ -1,5 +1,6 @@
 // The state of the interface, and what the planner can do to it. It knows nothing of keys or files.
 import unicode
+import ./assign
 import ./cells { Column, Refusal }
 import ./changes { Change }
 import ./clashes { Clash, involves, is_clash }
@@ -262,6 +263,30 @@ pub fn App.take_code(edit self, code: Code) {
   @notice = :info("{@current.plan.antennas[@row].name} now has code {code}.")
 }
 
+pub fn App.give_missing_codes(edit self) {
+  assign.Outcome { plan, coded, left } = assign.missing_codes(@current.plan, @pool.value, @phase)
+  var sentences = List<Text>()
+  if coded > 0 {
+    // A free code starts no clash, so the counts stay.
+    @add_version(plan, @current.counts, former_base: none)
+    sentences.push("Coded {coded.with_noun("antenna")}.")
+  }
+
+  if left.first() is some(first) {
+    @row = first
+    names = left.map(row => copy @current.plan.antennas[row].name)
+    sentences.push("No code is free for {some_antennas(names)}.")
+  }
+
+  if sentences.is_empty() {
+    scope = if @phase is some(phase) { " in phase {phase}" } else { "" }
+    sentences.push("Every antenna{scope} has a code.")
+  }
+
+  message = sentences.join(" ")
+  @notice = if left.is_empty() { :info(message) } else { :warning(message) }
+}
+
 // `plan` may differ from the current one only in the selected antenna and its links.
 fn App.change_to(edit self, take plan: Plan) {
   if plan == @current.plan { return }
@@ -406,7 +431,10 @@ pub fn App.saved(edit self, take saved: Saved) {
     @base = @field
   }
 
-  if not saved.removed.is_empty() { warnings.push(removal_warning(saved.removed)) }
+  if not saved.removed.is_empty() {
+    warnings.push("The list removes {some_antennas(saved.removed)}.")
+  }
+
   if @loose_ends() is some(warning) { warnings.push(warning) }
   @notice = if warnings.is_empty() {
     :info(message)
@@ -415,11 +443,12 @@ pub fn App.saved(edit self, take saved: Saved) {
   }
 }
 
-fn removal_warning(removed: [Text]) -> Text {
-  named = removed.first_items(3)
-  rest = removed.size - named.size
+// Counts them, and names the first few.
+fn some_antennas(names: [Text]) -> Text {
+  named = names.first_items(3)
+  rest = names.size - named.size
   more = if rest > 0 { " and {rest.with_commas()} more" } else { "" }
-  "The list removes {removed.size.with_noun("antenna")}: {named.join(", ")}{more}."
+  "{names.size.with_noun("antenna")}: {named.join(", ")}{more}"
 }
 
 pub fn App.not_saved(edit self, reason: Str) {

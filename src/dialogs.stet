@@ -11,6 +11,7 @@ const keys: List<(Text, Text)> = [
   ("Arrows", "select a cell (also Page Up, Page Down, Home, End)"),
   ("Enter", "edit it; a digit or Backspace types over it"),
   ("f", "choose among the free codes; * marks the present one"),
+  ("g", "give each antenna without a code its best free one"),
   ("Tab", "move between the panels, to scroll them"),
   ("n", "go to the next antenna with a clash"),
   ("[ ]", "narrow the table to an earlier or later phase"),

@@ -103,6 +103,7 @@ fn commands(edit app: App, save: fn(edit App), read_field: fn(edit App) -> Field
 
   if not ui.has_focus("table") and ui.is_pressed(:escape, help: "back") { ui.focus("table") }
   if ui.is_pressed(:char('n'), help: "next clash") { app.next_clash() }
+  if ui.is_pressed(:char('g')) { app.give_missing_codes() }
   if ui.is_pressed(:char(']')) { app.next_phase() }
   if ui.is_pressed(:char('[')) { app.previous_phase() }
   if ui.is_pressed(:char('/')) { app.ask(:search) }

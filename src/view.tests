@@ -392,10 +392,11 @@ test "? lists the keys, which don't reach the table meanwhile" {
   var desk = Desk.new()
   screen = desk.press("?x")
   expect screen.contains("undo, redo") and screen.contains("m take in what others have changed")
+  expect screen.contains("g give each antenna without a code its best free one")
   expect desk.press(escape).contains("Mill 0 0 1")
 }
 
-const any_key: List<Text> = "{down} \x1b[A {left} {right} \r \r \t \x7f {escape} 1 2 4 Hill f n [ ] / a x u r c m ? s q".split(
+const any_key: List<Text> = "{down} \x1b[A {left} {right} \r \r \t \x7f {escape} 1 2 4 Hill f g n [ ] / a x u r c m ? s q".split(
   ' '
 ).map(key => copy key)
 
@@ -510,4 +511,43 @@ test "undo and redo take the base along" {
   // The crews set my code, and a save makes that the base. Redo comes back to that one.
   desk.set_field("A,0,0,2,1,\n")
   expect desk.press("sur4\rm").contains("field.csv has no changes by others.")
+}
+
+// With just code 1, P is left and N is coded.
+const crowded = "{header}A,0,0,1,1,P\nP,100,0,,1,\nN,9000,0,,1,\n"
+
+test "g works from each panel, and warns only if an antenna is left" {
+  var desk = Desk.new(crowded, pool: each([1], [1, 2]))
+  _ = desk.press("{each("", "f", "\t", "\t\t")}g")
+  expect desk.app.notice
+    == if desk.app.pool.value == [1] {
+      :warning("Coded 1 antenna. No code is free for 1 antenna: P.")
+    } else {
+      :info("Coded 2 antennas.")
+    }
+}
+
+test "g does nothing in a prompt or a box" {
+  var desk = Desk.new(crowded)
+  _ = desk.press("{each("/", "a", "\r", "?", "c")}g{escape}")
+  expect desk.app.is_saved()
+}
+
+test "Enter takes the highlighted code after g has shortened the open list" {
+  var desk = Desk.new("{header}A,0,0,1,1,B\nB,0,0,,1,\n")
+  _ = desk.press("f\x1b[Fg")
+  expect desk.highlighted().ends_with("4   unused")
+  expect desk.press("\r").contains("A now has code 4.")
+}
+
+test "a g that gives no code leaves what there is to redo" {
+  var desk = Desk.new("{header}A,0,0,1,1,P\nP,100,0,{each("", "1")},1,\n", pool: [1])
+  expect desk.press("xugr").contains("(unsaved)") and desk.app.current.plan.size() == 1
+}
+
+test "undoing or redoing g selects the antenna from before it" {
+  var desk = Desk.new(crowded, pool: [1])
+  expect desk.press("/N\rg").contains("Clashes of P")
+  expect desk.press("u").contains("Clashes of N")
+  expect desk.press("/A\rr").contains("Clashes of N")
 }
