@@ -94,7 +94,7 @@ pub proof fn a_free_code_is_harmless(plan: Plan, row: Row, code: Code, clash: Cl
   }
 }
 
-fn taken_codes(plan: Plan, row: Row) -> Set<Code> {
+pub fn taken_codes(plan: Plan, row: Row) -> Set<Code> {
   require row < plan.size()
   claim every code: Code { result.has(code) == not is_free(plan, row, code) }
 

@@ -144,9 +144,24 @@ fn start_planning(terminal: net.Conn, edit screen: tui.Pane) {
   press(terminal, edit screen, "s", "Saved, with 1 job")
 }
 
+// Every fifth column has no code. No two of the rest share one, so there are many to compare.
+fn partly_planned(column: Int, row: Int) -> Text {
+  code = if column % 5 == 0 { "" } else { "{row * columns + column}" }
+  "{code},{1 + (column * 7 + row * 13) % 99}-99"
+}
+
+// g has to take seconds and not minutes, and `press` gives up after one.
+fn give_missing_codes(terminal: net.Conn, edit screen: tui.Pane) {
+  press(terminal, edit screen, "", "Clashes of S0-0")
+  press(terminal, edit screen, "g", "Coded 10,000 antennas.")
+  press(terminal, edit screen, "n", "no clash in any phase")
+  press(terminal, edit screen, "s", "Saved, with 10,000 jobs")
+}
+
 fn main() {
   with_table(network(nearly_planned), use_each_command)
   with_table(network(nearly_planned), follow_the_field)
   with_table(network(nearly_planned), take_in_everything)
   with_table(network((_, _) => "0,1-99"), start_planning)
+  with_table(network(partly_planned), give_missing_codes)
 }
