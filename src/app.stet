@@ -264,6 +264,22 @@ pub fn App.take_code(edit self, code: Code) {
 }
 
 pub fn App.give_missing_codes(edit self) {
+  spec outcome = assign.missing_codes((old @current).plan, (old @pool).value, old @phase)
+  claim @current.plan == outcome.plan
+  claim assign.only_adds_codes(old @current.plan, @current.plan)
+  claim if outcome.left.first() is some(first) {
+    @row == first and @notice is some(:warning(_))
+  } else {
+    @row == old @row
+  }
+
+  // It's one unsaved edit, or none if it gives no code.
+  claim if outcome.coded > 0 {
+    not @is_saved() and @past.size == (old @past).size + 1
+  } else {
+    identical(self, App { ..old self, row: @row, notice: @notice })
+  }
+
   assign.Outcome { plan, coded, left } = assign.missing_codes(@current.plan, @pool.value, @phase)
   var sentences = List<Text>()
   if coded > 0 {
