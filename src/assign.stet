@@ -1,9 +1,11 @@
 // Gives the antennas that have no code their best free ones.
+part best
+
 import bitset { BitSet }
 import ./clashes { Clash, is_clash, operates }
 import ./numbers { is_rising }
 import ./plan { Antenna, Code, Meters, Phase, Plan, Pool, Row, max_code }
-import ./reuse { is_free }
+import ./reuse { distance, is_free, is_reuse }
 
 // `coded` counts the codes that were given. `left` has the antennas for which none is free, in the
 // table's order.
@@ -33,6 +35,15 @@ pub spec fn is_stuck(plan: Plan, row: Row, pool: Pool) -> Bool {
     and every code in pool { not is_free(plan, row, code) }
 }
 
+// `then` is like `after` above the row, and like `before` from there on.
+pub spec fn is_done_above(before: Plan, after: Plan, row: Row, then: Plan) -> Bool {
+  then.neighbors == before.neighbors
+    and then.antennas.size == before.antennas.size == after.antennas.size
+    and every at, antenna in then.antennas {
+      antenna == if at < row { after.antennas[at] } else { before.antennas[at] }
+    }
+}
+
 spec fn uncoded(plan: Plan) -> Int { plan.antennas.count(antenna => antenna.code is none) }
 
 // Goes down the table, so each antenna's codes are ranked with those that were given above it.
@@ -51,6 +62,13 @@ pub fn missing_codes(before: Plan, pool: Pool, phase: Phase?) -> Outcome {
     }
   }
 
+  // Each gets the code that f would put first, once those above it have theirs.
+  claim every row: Row, then: Plan {
+    if is_wanted(before, row, phase) and is_done_above(before, result.plan, row, then) {
+      result.plan.antennas[row].code == reuse.suggestions(then, row, pool).first()?.code
+    }
+  }
+
   claim result.coded == uncoded(before) - uncoded(result.plan)
   claim (result.coded == 0) == (result.plan == before)
   claim is_rising(result.left) and every row in result.left {
@@ -60,7 +78,7 @@ pub fn missing_codes(before: Plan, pool: Pool, phase: Phase?) -> Outcome {
   var plan = copy before, coded: Size = 0, left = List<Row>()
   var users = users_by_code(before)
   for row, antenna in before.antennas {
-    invariant only_adds_codes(before, plan)
+    invariant only_adds_codes(before, plan) and lists_users(plan, users)
     invariant every other in 0..before.size() {
       if other < row and is_wanted(before, other, phase) {
         if plan.antennas[other].code is some(code) {
@@ -70,6 +88,14 @@ pub fn missing_codes(before: Plan, pool: Pool, phase: Phase?) -> Outcome {
         }
       } else {
         plan.antennas[other] == before.antennas[other]
+      }
+    }
+
+    invariant every other: Row, then: Plan {
+      if other < row
+          and is_wanted(before, other, phase)
+          and is_done_above(before, plan, other, then) {
+        plan.antennas[other].code == reuse.suggestions(then, other, pool).first()?.code
       }
     }
 
@@ -118,65 +144,4 @@ pub proof fn clashes_stay(before: Plan, pool: Pool, view: Phase?, clash: Clash, 
 
 fn needs_code(antenna: Antenna, phase: Phase?) -> Bool {
   antenna.code is none and (if phase is some(only) { antenna.phases.has(only) } else { true })
-}
-
-// What ranking needs to know of an antenna, in a form that's quick to compare.
-data User { east: Meters, north: Meters, phases: BitSet }
-
-fn user_at(plan: Plan, row: Row) -> User {
-  antenna = plan.antennas[row].value
-  phases = BitSet.of(antenna.phases.map(phase => Size(phase)))
-  User { east: antenna.east, north: antenna.north, phases }
-}
-
-fn users_by_code(plan: Plan) -> List<List<User>> {
-  var users = List.filled(max_code + 1, List<User>())
-  for row, antenna in plan.antennas {
-    if antenna.code is some(code) { users[code].push(user_at(plan, row)) }
-  }
-
-  users
-}
-
-// The code that `reuse.suggestions` puts first. Ranking them all for each of thousands of antennas
-// can take minutes, so this drops a code as soon as it finds a reuse that's too near to win.
-fn best_code(plan: Plan, users: [List<User>], row: Row, pool: Pool) -> Code? {
-  require row < plan.size()
-  claim if result is some(code) {
-    pool.has(code) and is_free(plan, row, code)
-  } else {
-    every code in pool { not is_free(plan, row, code) }
-  }
-
-  taken = reuse.taken_codes(plan, row)
-  here = user_at(plan, row)
-  var best: Code? = none, to_beat = 0
-  for at, code in pool {
-    invariant if best is some(found) {
-      pool.has(found) and is_free(plan, row, found)
-    } else {
-      to_beat == 0 and every done in pool[..at] { not is_free(plan, row, done) }
-    }
-
-    is_too_near = users[code].any(
-      user => squared_distance(here, user) < to_beat * to_beat and here.phases.has_any(user.phases)
-    )
-    if is_too_near or taken.has(code) { continue }
-
-    reuses = users[code].filter_map(user => if here.phases.has_any(user.phases) {
-      squared_distance(here, user)
-    } else {
-      none
-    })
-
-    nearest = reuses.min() else return code
-    (best, to_beat) = (code, nearest.isqrt() + 1)
-  }
-
-  best
-}
-
-fn squared_distance(one: User, other: User) -> Int {
-  (east, north) = (one.east - other.east, one.north - other.north)
-  east * east + north * north
 }
