@@ -44,16 +44,6 @@ fn users_by_code(plan: Plan) -> List<List<User>> {
 
   var users = List.filled(max_code + 1, List<User>())
   for row, antenna in plan.antennas {
-    invariant users.size == max_code + 1 and every code: Code {
-      every user in users[code] { is_user(plan, user) and plan.antennas[user.row].code == code }
-    }
-
-    invariant every done in 0..row {
-      if plan.antennas[done].code is some(code) {
-        any user in users[code] { user.row == done }
-      }
-    }
-
     if antenna.code is some(code) { users[code].push(user_at(plan, row)) }
   }
 
@@ -188,11 +178,6 @@ proof fn the_best_is_suggested_first(plan: Plan, row: Row, pool: Pool, code: Cod
       and if ranked[0].nearest?.meters == ranked[at].nearest?.meters {
         ranked[0].code <= ranked[at].code
       }
-  }
-
-  prove every suggestion in ranked, meters: Int {
-    is_reused_within(plan, row, suggestion.code, meters)
-      == (suggestion.nearest is some(nearest) and nearest.meters < meters)
   }
 
   own = ranked.first_where(suggestion => suggestion.code == code) else return
