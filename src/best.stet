@@ -66,6 +66,8 @@ fn best_code(plan: Plan, users: [List<User>], row: Row, pool: Pool) -> Code? {
 
   taken = reuse.taken_codes(plan, row)
   here = user_at(plan, row)
+
+  // Ties go to the lowest code, so a later one has to win by a whole meter.
   var best: Code? = none, to_beat: Size = 0
   for at, code in pool {
     invariant every done in pool[..at] {
