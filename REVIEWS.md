@@ -71,3 +71,93 @@ taken in. The ticket for `g` settles that as it stands.
   for the lock. Each of those set the work aside.
 
 I didn't try to hit the instant between a save's check of plan.csv and its write.
+
+## 2027-01-07, a second review, at a9c0d42
+
+I ran the built program on a terminal, and looked where the review above didn't. I found three bugs,
+of which two are small. The code is the same as it was then, so its bug is still open too.
+
+### Bug 1: pressing Ctrl-C twice on a large table loses all the unsaved work
+
+**Input.** In an empty folder, make 50,000 antennas of 48 neighbors each:
+
+    awk 'BEGIN { print "name,east,north,code,phases,neighbors"; for (i = 0; i < 50000; i++) { s = ""
+      for (j = i - 24; j <= i + 24; j++) if (j != i && j >= 0 && j < 50000) s = s " S" j
+      print "S" i "," i * 100 ",0," (i % 5 ? i % 504 : "") ",1," s } }' > field.csv
+
+Open the folder from a shell, and type `7` and Enter, so that there's an unsaved edit. Press Ctrl-C
+twice, 0.1 s apart.
+
+**The right answer.** unsaved-1.csv has the plan, as it does after one Ctrl-C. NOTES.md's rule 6
+says "My work isn't lost unless I say so", and README.md says that work is set aside after Ctrl-C.
+Nothing tells the planner that a second press discards it.
+
+**What it did.** In 5 runs of 5, it ended at the second press, wrote no file and printed nothing.
+This isn't the bug above: the program was idle, and README.md's 5 seconds weren't used.
+
+The work is at risk for 0.1 to 0.2 s after the screen closes. It was also lost in these ways:
+- Pressing `g` on that table, and then Ctrl-C four times a second until the shell was back: 3 runs
+  of 6. The screen is frozen during `g`, so a planner may well do that.
+- One Ctrl-C, and then SIGTERM or SIGHUP 0.05 s later: 4 runs of 4.
+- Ctrl-C at a held key's rate of 30 a second, with 20,000 antennas of 24 neighbors: 4 runs of 4.
+  With 10,000 or fewer, the work was kept at that rate.
+
+### Bug 2: a search misses a Greek name that contains just what was typed
+
+**Input.** field.csv has `ΑΘΗΝΑ,0,0,1,1,` and `ΘΕΣΣΑΛΟΝΙΚΗ-1,0,0,1,1,`. Press `/`, type `ΘΕΣ` or
+`ΘΕΣΣ`, and press Enter.
+
+**The right answer.** ΘΕΣΣΑΛΟΝΙΚΗ-1 is selected, since it starts with those very letters. `θεσ` and
+`ΘΕΣΣΑ` do find it, and NOTES.md says that capitals don't matter in a search.
+
+**What it did.** It said "No antenna's name contains ΘΕΣ." Likewise, `κοσμοσ` doesn't find ΚΟΣΜΟΣ-1,
+and in Turkish `izmir` doesn't find İzmir-1.
+
+### Bug 3: a refused renaming hides that field.csv has changed
+
+**Input.** field.csv has `A,0,0,1,1,B`, `B,100,0,2,1,A` and `C,900,0,3,1,`. Give A code 7, add N and
+save. The crews do the list, so in field.csv give A code 7 and add `N,0,0,,1,`. Try to rename N to
+M, which is rightly refused. Press Esc, `c`, Esc and `q`.
+
+**The right answer.** The renaming or `c` says "field.csv has changed. Press s to write the list
+from it.", as `c` does if no renaming was tried. NOTES.md says that field.csv is read again for
+both, "and the program says if it has changed".
+
+**What it did.** Neither said so, and it quit with the four finished jobs still in changes.csv. In a
+like case, a save didn't say so either.
+
+### For the owner to decide
+
+I saw each of these. They break no rule, but could hurt.
+
+1. **Ditto marks in a column of notes hide antennas.** field.csv has an extra column `note`, and the
+   rows `A,0,0,1,1,,mast`, `B,0,0,2,1,,"`, `C,0,0,1,1,A,roof` and `D,0,0,3,1,,"`. As CSV, C and D
+   are then part of B's note. The table opens without them, and A has "no clash", though C is its
+   neighbor and has its code. That needs a file typed by hand, since a spreadsheet quotes the marks.
+2. **A thousands comma in pool.txt gives another pool.** `0-1,007` is read as 0, 1 and 7. The only
+   sign is the panel's "3 of 3". The program itself writes large counts with commas.
+3. **A code that has left the pool goes to the crews with no warning.** I change pool.txt from `0-9`
+   to `5-9` during a sitting. `g` gives code 0, and the list has it set. Neither that save, nor the
+   next start or save, warns of it.
+4. **An editor's change to plan.csv can be lost, as README.md says.** I replaced plan.csv within 6 ms
+   of a save's first hidden file appearing. In 6 runs of 120, the save overwrote it and said "Saved".
+5. **The copies of a private table aren't private.** With field.csv and plan.csv at mode 600,
+   base.csv, changes.csv and unsaved-1.csv were made with 644.
+
+### What else I tried, and found right
+
+- 200 random runs of 70 steps, against a model of my own from NOTES.md. They mixed edits, renaming,
+  removals, undo, redo, `m`, saves and restarts with others' changes and crews partway through a
+  list. The top line's counts, the count of others' changes, plan.csv and base.csv all matched, and
+  each list led to the plan.
+- SIGKILL during 150 saves after `m`, 8 of them between the replacing of plan.csv and of base.csv.
+  The next sitting always had the right base, and its save cleared the drafts away.
+- Ctrl-Z, and then `fg`, `bg`, `kill`, `exit` or closing the terminal. Closing it under a shell,
+  also while typing. Each set the work aside, with 16 antennas and with 50,000.
+- The folder as `.`, a link, or a name that isn't UTF-8, and moved or replaced during a sitting.
+- CSV with a byte-order mark, CR LF, empty columns, cells of several lines, semicolons in lists, a
+  second header, and rows that are too long or short. Each was read rightly or refused.
+- Clicks and the wheel in the list of free codes, removing every antenna while it's open, field.csv
+  changed while `m`'s box is open, and long names on 80 columns.
+- 50,000 antennas of 48 neighbors and up to 99 phases: with field.csv shuffled, with one code for
+  all, and with all to be installed. The start took up to 6 s, and no key over 4 s.
