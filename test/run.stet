@@ -1,11 +1,11 @@
-// Types into the built program, PROGRAM, on a terminal of its own. The network is as large as a
-// country's, with the largest pool, and each command is run on it.
+// Runs each command of the built program on a network as large as a country's, with the largest
+// pool.
 import exec
 import io
 import net
-import settings
 import tasks
 import extra/tui
+import ./typing { press }
 
 const columns = 250
 const rows = 200
@@ -39,34 +39,12 @@ fn network(code_and_phases: fn(Int, Int) -> Text) -> Text {
   text
 }
 
-// Types the keys, and plays the output on `screen`, a terminal emulator, until that shows `text`.
-fn press(terminal: net.Conn, edit screen: tui.Pane, keys: Str, text: Str) {
-  start = Clock.monotonic()
-  terminal.add(keys.bytes)
-  while not screen.frame(0).text().contains(text) {
-    output = tasks.limit_waits(60s, () => terminal.next()) catch _ { none }
-    _ = screen.push(output else panic("it didn't show {text}, but {screen.frame(0).text()}"))
-  }
-
-  Console.print("{(Clock.monotonic() - start).ms()} ms until: {text}")
-}
-
 // Runs the program on a table, and quits once `sitting` has saved.
 fn with_table<E>(field: Str, sitting: fn(net.Conn, edit tui.Pane) fails E) {
   io.save("field.csv", field)
   io.save("pool.txt", "0-65535")
   io.remove("plan.csv")
-  program = settings.program("PROGRAM") else panic("PROGRAM isn't set")
-  options = exec.Start {
-    input: :terminal,
-    output: :terminal,
-    rows: 24,
-    columns: 80,
-    input_permit: exec.any_input(),
-  }
-
-  :started(child) = exec.start("{program} .", options) else panic("it didn't start")
-  terminal = Exec.stream(child, :input) else panic("it has no terminal")
+  (child, terminal) = typing.start()
   var screen = tui.Pane.new(80, 24, 0)
   sitting(terminal, edit screen)
   terminal.add("q".bytes)
