@@ -1,5 +1,6 @@
 // These tests run the real main on a simulated machine.
 import sim
+import tasks
 import extra/tui
 import server/scenarios {
   CommandResult, HostProcess, becomes_true, read_file, run_command, start_command, write_file,
@@ -148,6 +149,64 @@ test "Ctrl-C and signals set unsaved work aside, and the next sitting says so" w
     expect read_file("town/unsaved-1.csv") == field_with(7)
     expect read_file("town/unsaved-2.csv") == field_with(8)
     expect read_file("town/plan.csv") is none
+  })
+}
+
+type Stop = ctrl_c | interrupt | terminate | hang_up
+
+fn send(program: HostProcess, stop: Stop) {
+  match stop {
+    :ctrl_c => program.type_text("\x03")
+    :interrupt => program.signal(:int)
+    :terminate => program.signal(:term)
+    :hang_up => program.signal(:hup)
+  }
+}
+
+// What the planner may be in the middle of. None of them changes the plan.
+table Doing      | keys: Str {
+  nothing        | ""
+  typing         | "9"
+  choosing       | "f"
+  listing_jobs   | "c"
+  listing_others | "m"
+  saving         | "s"
+  quitting       | "q"
+  saving_to_quit | "qs"
+}
+
+// More than it takes to read field.csv and set work aside.
+const few_operations = 20
+
+// Computing takes no time on this machine, so a file operation is what keeps the program busy. One
+// that takes 30 s fails.
+const long_while = 29s
+
+test "no stop loses work, wherever the program is held up" with scenarios {
+  set_time_limit(120s)
+  in_town(() => {
+    (doing, stop) = (each(Doing.all), each(Stop.all))
+    operations = if doing is :saving | :saving_to_quit { file_operations } else { few_operations }
+    operation = each(1..=operations)
+    program = start()
+    press(program, "7\r", "(unsaved)")
+    (_, held_up) = sim.pause_at_file_operation(
+      operation,
+      long_while,
+      () => {
+        program.type_text(doing.keys)
+        _ = tasks.sleep(1s)
+        send(program, stop)
+        expect program.wait_for_exit(1m) is not none
+      },
+      _ => _ = tasks.sleep(long_while),
+    )
+
+    if operation == operations { expect held_up is none }
+
+    // The edit is either saved or set aside, once.
+    expect (read_file("town/unsaved-1.csv") else read_file("town/plan.csv")) == field_with(7)
+    expect read_file("town/unsaved-2.csv") is none
   })
 }
 
