@@ -95,6 +95,8 @@ None.
 - The warnings of a save on the way out are printed once the screen has closed.
 - After a save fails, the plan counts as unsaved until one works, even if the edits are undone.
 - If changes.csv doesn't match the two tables, the program says so when it starts.
+- When it's stopped, the program first finishes the key that it's working on, however long that
+  takes. So work that's set aside has all of a `g`'s codes or none.
 - If unsaved work can't be set aside when the program is stopped, it's printed.
 - The top line hides no phase's count while all fit. Otherwise it starts three before the chosen
   one.

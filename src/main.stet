@@ -21,8 +21,9 @@ data Options {
 
 Options is cli.Cli { folder as "FOLDER" }
 
-// How long the program has to finish after a signal such as SIGTERM.
-const time_to_stop = 5s
+// How long the program has to finish after a signal such as SIGTERM. Work is only set aside once
+// the present key is done, and a limit would lose it whenever that took longer.
+const time_to_stop = forever
 
 type State { app: App, on_disk: Frozen<OnDisk> }
 

@@ -44,7 +44,7 @@ fn with_table<E>(field: Str, sitting: fn(net.Conn, edit tui.Pane) fails E) {
   io.save("field.csv", field)
   io.save("pool.txt", "0-65535")
   io.remove("plan.csv")
-  (child, terminal) = typing.start()
+  (child, terminal) = typing.start(".")
   var screen = tui.Pane.new(80, 24, 0)
   sitting(terminal, edit screen)
   terminal.add("q".bytes)

@@ -5,8 +5,8 @@ import settings
 import tasks
 import extra/tui
 
-// Starts it on the working folder, and returns it with its terminal.
-pub fn start() -> (exec.Child, net.ConnId) {
+// Starts it on a folder, and returns it with its terminal.
+pub fn start(folder: Path) -> (exec.Child, net.ConnId) {
   program = settings.program("PROGRAM") else panic("PROGRAM isn't set")
   options = exec.Start {
     input: :terminal,
@@ -16,7 +16,8 @@ pub fn start() -> (exec.Child, net.ConnId) {
     input_permit: exec.any_input(),
   }
 
-  :started(child) = exec.start("{program} .", options) else panic("it didn't start")
+  :started(child) =
+    exec.start("{program} {exec.any_argument(folder)}", options) else panic("it didn't start")
   terminal = Exec.stream(child, :input) else panic("it has no terminal")
   (child, terminal)
 }
