@@ -182,31 +182,49 @@ const few_operations = 20
 // that takes 30 s fails.
 const long_while = 29s
 
+// Stops the program a second after it starts doing something. It's held up at each of its file
+// operations in turn, and gets the `further` stops meanwhile.
+fn expect_work_kept(doing: Doing, stop: Stop, further: [Stop]) {
+  operations = if doing is :saving | :saving_to_quit { file_operations } else { few_operations }
+  operation = each(1..=operations)
+  program = start()
+  press(program, "7\r", "(unsaved)")
+  (_, held_up) = sim.pause_at_file_operation(
+    operation,
+    long_while,
+    () => {
+      program.type_text(doing.keys)
+      _ = tasks.sleep(1s)
+      send(program, stop)
+      expect program.wait_for_exit(1m) is not none
+    },
+    _ => {
+      for again in further {
+        _ = tasks.sleep(2s)
+        send(program, again)
+      }
+
+      _ = tasks.sleep(long_while)
+    },
+  )
+
+  if operation == operations { expect held_up is none }
+
+  // The edit is either saved or set aside, once.
+  expect (read_file("town/unsaved-1.csv") else read_file("town/plan.csv")) == field_with(7)
+  expect read_file("town/unsaved-2.csv") is none
+}
+
 test "no stop loses work, wherever the program is held up" with scenarios {
   set_time_limit(120s)
+  in_town(() => expect_work_kept(each(Doing.all), each(Stop.all), further: []))
+}
+
+test "no further stops lose work, before or after the screen closes" with scenarios {
+  set_time_limit(120s)
   in_town(() => {
-    (doing, stop) = (each(Doing.all), each(Stop.all))
-    operations = if doing is :saving | :saving_to_quit { file_operations } else { few_operations }
-    operation = each(1..=operations)
-    program = start()
-    press(program, "7\r", "(unsaved)")
-    (_, held_up) = sim.pause_at_file_operation(
-      operation,
-      long_while,
-      () => {
-        program.type_text(doing.keys)
-        _ = tasks.sleep(1s)
-        send(program, stop)
-        expect program.wait_for_exit(1m) is not none
-      },
-      _ => _ = tasks.sleep(long_while),
-    )
-
-    if operation == operations { expect held_up is none }
-
-    // The edit is either saved or set aside, once.
-    expect (read_file("town/unsaved-1.csv") else read_file("town/plan.csv")) == field_with(7)
-    expect read_file("town/unsaved-2.csv") is none
+    again = each(Stop.all)
+    expect_work_kept(each(:nothing, :listing_jobs), each(Stop.all), further: [again, again])
   })
 }
 
