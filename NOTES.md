@@ -10,7 +10,8 @@ None.
 4. In my plan, if A is a neighbor of B, then B is a neighbor of A.
 5. Crews who carry out the change list end up with just my plan, in time for each phase, with each
    link at both ends, even from a field whose links are one-sided or name antennas that are gone.
-6. My work isn't lost unless I say so, and saving it doesn't overwrite someone else's.
+6. My work isn't lost unless I say so, and saving it doesn't overwrite someone else's. Ctrl-C, SIGTERM,
+   SIGHUP and closing the terminal never lose it, whatever the program is doing.
 7. If the crews do all the jobs due up to some phase, and I put the result in field.csv, the program
    opens. With my saved plan unchanged, the next list has just the jobs that were left, each due
    when it was.
@@ -97,6 +98,7 @@ None.
 - If changes.csv doesn't match the two tables, the program says so when it starts.
 - When it's stopped, the program first finishes the key that it's working on, however long that
   takes. So work that's set aside has all of a `g`'s codes or none.
-- If unsaved work can't be set aside when the program is stopped, it's printed.
+- However often the program is stopped, it sets unsaved work aside once, or prints it if it can't.
+  SIGINT and SIGQUIT count as stops too.
 - The top line hides no phase's count while all fit. Otherwise it starts three before the chosen
   one.

@@ -4,8 +4,11 @@
 import cli
 import io
 import screen_io { ScreenIo }
+import sockets
 import system
+import tasks
 import terminal
+import unix { SignalKind, Terminal }
 import extra/term_ui as ui
 import ./app { App }
 import ./field as fields
@@ -84,28 +87,57 @@ fn rescue(path: Path, app: App) {
   Log.line("codeplan: the unsaved plan is in {name}")
 }
 
-// Takes over the terminal, runs the view until it ends, and then puts the terminal back.
-fn run_on_screen(path: Path, edit state: State) -> ui.Ending {
-  (ending, received) = terminal.full_screen(time_to_stop, screen => with ScreenIo = screen.io() {
-    options = ui.Options { theme: view.theme, uses_alt: false }
-    ui.run(edit state, options, (edit draft, edit provider) => with ui.View = edit provider {
-      view.show(
-        edit draft.app,
-        save: (edit app) => save(path, edit draft.on_disk, edit app),
-        read_field: (edit app) => read_field(path, edit app),
-      )
+// Cancels `run` at a SIGINT. It's kept from `full_screen`, which would end the program at a second.
+fn until_interrupt(run: fn() -> ui.Ending) -> (ui.Ending, SignalKind?) {
+  sockets.ignore_signals([:int], () => {
+    sockets.receive_signals([:int], signals => tasks.race(run, () => signals.next()))
+  })
+}
+
+// Takes over the terminal, runs the view until it ends, and then puts the terminal back. Also
+// returns the signal that stopped it, if one did.
+fn run_on_screen(path: Path, edit state: State) -> (ui.Ending, SignalKind?) {
+  ((ending, interrupt), other_signal) = terminal.full_screen(time_to_stop, screen => {
+    until_interrupt(() => with ScreenIo = screen.io() {
+      options = ui.Options { theme: view.theme, uses_alt: false }
+      ui.run(edit state, options, (edit draft, edit provider) => with ui.View = edit provider {
+        view.show(
+          edit draft.app,
+          save: (edit app) => save(path, edit draft.on_disk, edit app),
+          read_field: (edit app) => read_field(path, edit app),
+        )
+      })
     })
   })
 
-  // If a signal stopped the program, it exits by that signal once main has returned.
+  (ending, other_signal else interrupt)
+}
+
+// Lets the planner work until they quit or the program is stopped, and returns the exit code.
+fn sitting(path: Path, edit state: State) -> u8 {
+  // Only the planner's own choice to quit ends the program without a rescue.
+  claim after run_on_screen(_, _) returned (:interrupted, _) { rescue called }
+  claim after run_on_screen(_, _) failed _ { rescue called }
+
+  (ending, received) = run_on_screen(path, edit state) catch e {
+    rescue(path, state.app)
+    return io.report(1, "codeplan: can't use the terminal: {e}")
+  }
+
+  match ending {
+    // A save on the way out leaves no time to read its warning on the screen.
+    :quit => if state.app.notice is some(:warning(message)) { Console.print(message) }
+    :interrupted => rescue(path, state.app)
+  }
+
+  // If a signal stopped the program, it exits by that signal once main has returned. This can start
+  // a time limit, so it comes after the rescue.
   if received is some(signal) { Signals.exit_with_signal(signal) }
-  ending
+  if ending is :quit { 0 } else { 130 }  // as a shell reports Ctrl-C
 }
 
 fn main() -> u8 {
-  // Only the planner's own choice to quit ends the program without a rescue.
-  claim after run_on_screen(_, _) returned :interrupted { rescue called }
-  claim after run_on_screen(_, _) failed _ { rescue called }
+  claim never uses run_on_screen except [sitting]
 
   options = cli.read<Options>("codeplan") catch e { return cli.report(e) }
   path = options.folder.path()
@@ -117,20 +149,11 @@ fn main() -> u8 {
   }
 
   var state = State { app: App.new(project), on_disk: Frozen.of(opened) }
-  ending = run_on_screen(path, edit state) catch e {
-    rescue(path, state.app)
-    return io.report(1, "codeplan: can't use the terminal: {e}")
-  }
 
-  match ending {
-    :quit => {
-      // A save on the way out leaves no time to read its warning on the screen.
-      if state.app.notice is some(:warning(message)) { Console.print(message) }
-      0
-    }
-    :interrupted => {
-      rescue(path, state.app)
-      130  // as a shell reports Ctrl-C
-    }
-  }
+  // The screen goes back to this mode when it closes. In the usual one, Ctrl-C would make the
+  // terminal drop part of a plan that's being printed. If there's no terminal, the screen says so.
+  _ = Terminal.set_input_mode(:no_echo)
+
+  // The screen still gets these while it's open, but after that they can't cut a rescue short.
+  sockets.ignore_signals([:int, :term, :hup, :quit], () => sitting(path, edit state))
 }
