@@ -662,6 +662,55 @@ test "taking in only conflicts leaves the plan, but is an edit" with scenarios {
   })
 }
 
+const trio = "{pair}C,900,0,1,1,\n"
+const linked_trio = "A,0,0,1,1,B C\nB,100,0,2,1,A\nC,900,0,1,1,A\n"
+const two_jobs = "Saved, with 2 jobs in changes.csv."
+const one_change = "field.csv has 1 change by others. Press m."
+const removes_c = "The list removes 1 antenna: C."
+
+// Removes C, and saves once others have linked it to A.
+fn remove_what_others_link() -> HostProcess {
+  program = start_on(trio)
+  press(program, "/C\rx", "Removed C")
+  put_field(linked_trio)
+  expect_notice(program, "s", "{two_jobs} field.csv has changed. {one_change} {removes_c}")
+  program
+}
+
+test "undoing a removal doesn't drop others' link without a warning" with scenarios {
+  in_town(() => {
+    program = remove_what_others_link()
+    expect_notice(program, "us", "{two_jobs} {one_change}")
+    expect_notice(program, "m\r", "Took in 1 change. Clashes remain in phase 1.")
+    press(program, "s", "Saved")
+    expect_files(linked_trio, "")
+  })
+}
+
+test "a new link to an antenna that I removed is a conflict, and my removal stays" with scenarios {
+  in_town(() => {
+    program = remove_what_others_link()
+    (rows, line) = each(
+      (linked_trio, "C: link to A added; you removed it"),
+      (linked_trio.replace("900,0,1,1,A", "900,0,1,1,"), "C: link to A added; you removed it"),
+      (linked_trio.replace("900,0,1", "900,0,4"), "C: code 1 → 4, link to A added; you removed it"),
+    )
+    put_field(rows)
+    press(program, "m", line)
+    expect_notice(program, "\r", "Kept yours in 1 conflict.")
+    expect_notice(program, "s", "{two_jobs} {removes_c}")
+  })
+}
+
+test "a link that was dropped from an antenna that I removed is no change" with scenarios {
+  in_town(() => {
+    program = start_on(linked_trio)
+    press(program, "/C\rx", "Removed C")
+    put_field(trio)
+    expect_notice(program, "m", no_changes)
+  })
+}
+
 test "a link that others listed at one end is taken in at both" with scenarios {
   in_town(() => {
     program = start_on("{pair}C,200,0,3,1,\n")
@@ -800,6 +849,16 @@ test "g leaves a code that clashes or is outside the pool, until it's cleared" w
     expect_notice(program, "\x1b[B\x7f\rg", "Coded 1 antenna.")
     press(program, "s", "Saved")
     expect read_file("town/changes.csv") == "{no_jobs}1,B,set code,1,2\n"
+  })
+}
+
+test "undoing a g that the crews have done makes no change by others" with scenarios {
+  in_town(() => {
+    program = start_with_pool("1-3", "A,0,0,,1,\n")
+    press(program, "gs", "Saved, with 1 job")
+    put_field("A,0,0,1,1,\n")
+    press(program, "s", "Saved, with 0 jobs")
+    expect_notice(program, "um", no_changes)
   })
 }
 
