@@ -108,6 +108,56 @@ pub fn find(base: Field, field: Field, plan: Plan) -> List<Change> {
   found.sorted_by(change => not change.is_conflict)
 }
 
+// The harm that finding changes must never do: miss something new in the field that the plan lacks.
+// A save would then make it part of the base, and having the crews undo it would pass for an edit.
+pub proof fn nothing_new_is_missed(
+  base: Field,
+  field: Field,
+  plan: Plan,
+  name: Text,
+  other: Text,
+  value: Value,
+) {
+  spec found = find(base, field, plan)
+  claim if found.is_empty() and in_field(field, name) is some(now) {
+    in_field(base, name) is some(was) and is_same(value, now, was)
+      or named(plan, name) is some(mine) and is_same(value, now, mine)
+  }
+
+  claim if found.is_empty()
+      and name != other
+      and field.find(name) is not none
+      and field.find(other) is not none
+      and has_link(field, name, other) {
+    has_link(base, name, other) or are_linked(plan, name, other)
+  }
+
+  if not found.is_empty() { return }
+  prove not is_change(base, field, plan, Change { antenna: name, kind: :value(value) })
+  prove not is_change(base, field, plan, Change {
+    antenna: name,
+    kind: :value(value),
+    is_conflict: true,
+  })
+
+  prove not is_change(base, field, plan, Change { antenna: name, kind: :added })
+  prove not is_change(base, field, plan, Change { antenna: other, kind: :added })
+  prove not is_change(base, field, plan, Change {
+    antenna: name,
+    kind: :altered,
+    is_conflict: true,
+  })
+
+  prove not is_change(base, field, plan, Change {
+    antenna: other,
+    kind: :altered,
+    is_conflict: true,
+  })
+
+  prove not is_change(base, field, plan, Change { antenna: name, kind: :link_added(other) })
+  prove not is_change(base, field, plan, Change { antenna: other, kind: :link_added(name) })
+}
+
 fn antenna_changes(base: Field, field: Field, mine: Indexed) -> List<Change> {
   proved require mine.is_complete()
   claim every change: Change {
