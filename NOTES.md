@@ -64,8 +64,12 @@ None.
 - It's a conflict instead if I changed that value too, or the base lacks its antenna. So is an
   antenna that one side removed while the other changed any of its values. Mine stays, an antenna
   with its links, and the list undoes theirs.
-- A link is never a conflict, even if the base lacks one of its antennas. If others and I both added
-  N, a link that only they gave it is taken in.
+- It's also a conflict if I removed an antenna, and field.csv links it to another of its antennas
+  where the base doesn't. That's one conflict for the antenna, however many links and values
+  changed, and `m` shows each new link. If I removed both ends, each has one. A link that was dropped
+  from it is no change.
+- No other link is a conflict, even if the base lacks one of its antennas. If others and I both
+  added N, a link that only they gave it is taken in.
 - Nothing is taken in without `m`, which lists the conflicts first. Enter takes all in, from the
   field.csv that was shown, as one unsaved edit, even if all are conflicts. It gives both counts,
   and then a save's warnings about clashes and missing codes. The selected antenna stays selected.

@@ -25,7 +25,7 @@ pub type Dialog =
   | keys
   | unsaved_work
   | change_list(Frozen<List<Change>>)
-  | changes_by_others(Frozen<List<others.Change>>)
+  | changes_by_others(Frozen<List<others.Change>>, Frozen<others.NewLinks>)
 
 pub type Notice = info(Text) | warning(Text)
 
@@ -371,8 +371,9 @@ pub fn App.show_others(edit self, take field: Field) {
     return
   }
 
+  links = others.new_links(@base.value, field, changes.index(@current.plan))
   @update_field(field)
-  @dialog = :changes_by_others(Frozen.of(found))
+  @dialog = :changes_by_others(Frozen.of(found), Frozen.of(links))
 }
 
 // Takes in the changes that `show_others` has listed.

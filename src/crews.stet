@@ -172,13 +172,24 @@ pub proof fn crews_are_not_others(
     change.antenna
   }
 
+  // Any antenna could be linked to one that the planner removed.
   claim if is_as_left(base, plan, jobs, phase, now, change.antenna)
-      and is_as_left(base, plan, jobs, phase, now, far_end) {
+      and is_as_left(base, plan, jobs, phase, now, far_end)
+      and (change.kind is not :altered
+        or every name: Text { is_as_left(base, plan, jobs, phase, now, name) }) {
     not others.is_change(base, now, plan, change)
   }
 
   links_listed(base, plan, phase, change.antenna, far_end)
   links_listed(base, plan, phase, far_end, change.antenna)
+  prove every other: Text {
+    if is_as_left(base, plan, jobs, phase, now, change.antenna)
+        and is_as_left(base, plan, jobs, phase, now, other) {
+      not others.is_new_link(base, now, plan, change.antenna, other)
+    }
+  } by {
+    links_listed(base, plan, phase, other, change.antenna)
+  }
 }
 
 // Which of an antenna's jobs are done when `phase` begins, apart from those for its neighbors.

@@ -12,13 +12,16 @@ pub type Value = position | code | phases
 pub type Kind =
   | added
   | removed
-  | altered  // Some values of an antenna that the planner removed.
+  | altered  // An antenna that the planner removed has other values, or new links.
   | value(Value)
   | link_added(Text)
   | link_dropped(Text)
 
 // A link's `antenna` is the end that's higher in the plan. In a conflict, the planner's side stays.
 pub data Change { antenna: Text, kind: Kind, is_conflict: Bool = false }
+
+// For each antenna that the planner removed, those that others have linked to it.
+pub type NewLinks = Map<Text, Set<Text>>
 
 spec fn is_same(value: Value, one: Antenna, other: Antenna) -> Bool {
   (value is not :position or one.east == other.east and one.north == other.north)
@@ -30,18 +33,42 @@ spec fn has_link(table: Field, one: Text, other: Text) -> Bool {
   table.lists(one, other) or table.lists(other, one)
 }
 
+// The field links an antenna that the planner removed to another of its own, and the base doesn't.
+pub spec fn is_new_link(base: Field, field: Field, plan: Plan, removed: Text, other: Text) -> Bool {
+  base.find(removed) is not none
+    and plan.find(removed) is none
+    and field.find(removed) is not none
+    and field.find(other) is not none
+    and other != removed
+    and has_link(field, removed, other)
+    and not has_link(base, removed, other)
+}
+
 // Whether others have made this change, and it's a conflict just if it says so.
 pub spec fn is_change(base: Field, field: Field, plan: Plan, change: Change) -> Bool {
   is_own_change(base, field, plan, change) or is_link_change(base, field, plan, change)
 }
 
-// A change to the antenna itself, and not to a link.
+// A change to the antenna itself, and not to a link between two of the plan's.
 spec fn is_own_change(base: Field, field: Field, plan: Plan, change: Change) -> Bool {
   name = change.antenna
-  is_antenna_change(in_field(base, name), in_field(field, name), named(plan, name), change)
+  is_relinked = any other: Text { is_new_link(base, field, plan, name, other) }
+  is_antenna_change(
+    in_field(base, name),
+    in_field(field, name),
+    named(plan, name),
+    is_relinked,
+    change,
+  )
 }
 
-spec fn is_antenna_change(was: Antenna?, theirs: Antenna?, mine: Antenna?, change: Change) -> Bool {
+spec fn is_antenna_change(
+  was: Antenna?,
+  theirs: Antenna?,
+  mine: Antenna?,
+  is_relinked: Bool,
+  change: Change,
+) -> Bool {
   match change.kind {
     :added => was is none and theirs is not none and mine is none and not change.is_conflict
     :removed => was is not none
@@ -51,7 +78,7 @@ spec fn is_antenna_change(was: Antenna?, theirs: Antenna?, mine: Antenna?, chang
     :altered => was is not none
       and theirs is not none
       and mine is none
-      and theirs != was
+      and (theirs != was or is_relinked)
       and change.is_conflict
     :value(value) => theirs is some(now)
       and mine is some(planned)
@@ -180,6 +207,7 @@ fn antenna_changes(base: Field, field: Field, mine: Indexed) -> List<Change> {
     found += to_planned(base.get(antenna.name), field.get(antenna.name), antenna.value)
   }
 
+  links = new_links(base, field, mine)
   for at, antenna in field.antennas {
     invariant every change: Change {
       found.has(change)
@@ -191,7 +219,8 @@ fn antenna_changes(base: Field, field: Field, mine: Indexed) -> List<Change> {
     invariant found.all_distinct(change => change)
 
     if not mine.rows.has(antenna.name) {
-      found += to_unplanned(base.get(antenna.name), antenna.value)
+      is_relinked = links.get(antenna.name) is some(ends) and not ends.is_empty()
+      found += to_unplanned(base.get(antenna.name), antenna.value, is_relinked)
     }
   }
 
@@ -201,7 +230,7 @@ fn antenna_changes(base: Field, field: Field, mine: Indexed) -> List<Change> {
 fn to_planned(was: read Antenna?, theirs: read Antenna?, mine: Antenna) -> List<Change> {
   claim every change: Change {
     result.has(change)
-      == (change.antenna == mine.name and is_antenna_change(was, theirs, mine, change))
+      == (change.antenna == mine.name and is_antenna_change(was, theirs, mine, false, change))
   }
 
   claim result.all_distinct(change => change)
@@ -220,17 +249,71 @@ fn to_planned(was: read Antenna?, theirs: read Antenna?, mine: Antenna) -> List<
     })
 }
 
-fn to_unplanned(was: read Antenna?, theirs: Antenna) -> List<Change> {
+fn to_unplanned(was: read Antenna?, theirs: Antenna, is_relinked: Bool) -> List<Change> {
   claim every change: Change {
     result.has(change)
-      == (change.antenna == theirs.name and is_antenna_change(was, theirs, none, change))
+      == (change.antenna == theirs.name
+        and is_antenna_change(was, theirs, none, is_relinked, change))
   }
 
   claim result.size <= 1
 
   before = was else return [Change { antenna: theirs.name, kind: :added }]
-  if theirs == before { return [] }
+  if theirs == before and not is_relinked { return [] }
   [Change { antenna: theirs.name, kind: :altered, is_conflict: true }]
+}
+
+spec fn has_end(links: NewLinks, removed: Text, other: Text) -> Bool {
+  links.get(removed) is some(ends) and ends.has(other)
+}
+
+// A link that was dropped isn't among them, since that can be the crews' work on the list.
+pub fn new_links(base: Field, field: Field, mine: Indexed) -> NewLinks {
+  proved require mine.is_complete()
+  claim every removed: Text, other: Text {
+    has_end(result, removed, other) == is_new_link(base, field, mine.plan, removed, other)
+  }
+
+  var links: NewLinks = Map()
+  for at, antenna in field.antennas {
+    invariant every removed: Text, other: Text {
+      has_end(links, removed, other)
+        == (is_new_link(base, field, mine.plan, removed, other)
+          and (field.lists(removed, other) and field.find(removed) is some(x) and x < at
+            or field.lists(other, removed) and field.find(other) is some(y) and y < at))
+    }
+
+    listed = field.listed(antenna.name)
+    if listed == base.listed(antenna.name) { continue }
+    spec earlier = links
+    for place, name in listed {
+      invariant every removed: Text, other: Text {
+        has_end(links, removed, other)
+          == (has_end(earlier, removed, other)
+            or is_new_link(base, field, mine.plan, removed, other)
+              and (removed == antenna.name and listed[..place].has(other)
+                or other == antenna.name and listed[..place].has(removed)))
+      }
+
+      add_if_new(edit links, base, field, mine, antenna.name, name)
+      add_if_new(edit links, base, field, mine, name, antenna.name)
+    }
+  }
+
+  links
+}
+
+fn add_if_new(edit links: NewLinks, base: Field, field: Field, mine: Indexed, name: Str, end: Str) {
+  proved require mine.is_complete() and has_link(field, name, end)
+  claim every removed: Text, other: Text {
+    has_end(links, removed, other)
+      == (has_end(old links, removed, other)
+        or removed == name and other == end and is_new_link(base, field, mine.plan, removed, other))
+  }
+
+  if mine.rows.has(name) or base.find(name) is none { return }
+  if name == end or field.find(name) is none or field.find(end) is none { return }
+  if not base.are_neighbors(name, end) { links.get_or_insert(name, Set()).add(end) }
 }
 
 pub fn differ(value: Value, one: Antenna, other: Antenna) -> Bool {

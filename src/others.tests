@@ -36,6 +36,20 @@ test "an antenna that comes or goes is one change, with its links" {
     == [Change { antenna: "B", kind: :removed }, Change { antenna: "N", kind: :added }]
 }
 
+test "an antenna that I removed is one conflict, whichever end lists its new links" {
+  base = field_of("{pair}C,0,0,3,1,\n")
+  field = field_of(each("{pair}C,0,0,3,1,A B\n", "A,0,0,1,1,B C\nB,100,0,2,1,A C\nC,0,0,4,1,\n"))
+  expect find(base, field, plan_of(pair))
+    == [Change { antenna: "C", kind: :altered, is_conflict: true }]
+  expect take_in(base, field, plan_of(pair)) == plan_of(pair)
+}
+
+test "it's no conflict if its link only changes ends, or leads to no antenna" {
+  base = field_of("A,0,0,1,1,C\nC,0,0,3,1,\n")
+  field = field_of("A,0,0,1,1,\nC,0,0,3,1,A Gone\n")
+  expect find(base, field, plan_of("A,0,0,1,1,\n")).is_empty()
+}
+
 test "new antennas come last, in the field's order, with their links to those that stay" {
   base = field_of("A,0,0,1,1,\nB,0,0,2,1,\nC,0,0,3,1,\nD,0,0,4,1,\n")
   field = field_of("Z,0,0,5,1,B C D Gone\nA,0,0,1,1,N\nB,0,0,2,1,\nN,0,0,6,1,Z\n")
@@ -113,6 +127,10 @@ fn Tables.read(self) -> (Field, Field, Plan) {
   (field_of(rows_of(@base)), field_of(rows_of(@field)), plan_of(rows_of(@plan)))
 }
 
+fn Tables.has_new_link(self, name: Str) -> Bool {
+  @field.any((other, _) => is_linked(@field, name, other) and not is_linked(@base, name, other))
+}
+
 fn Tables.changes(self) -> List<Change> {
   var found = List<Change>()
   for antenna in Set.of(@field.keys() + @plan.keys()) {
@@ -120,7 +138,7 @@ fn Tables.changes(self) -> List<Change> {
       (none, some(_), none) => found.push(Change { antenna, kind: :added })
       (some(was), none, some(mine)) =>
         found.push(Change { antenna, kind: :removed, is_conflict: mine != was })
-      (some(was), some(theirs), none) if theirs != was =>
+      (some(was), some(theirs), none) if theirs != was or @has_new_link(antenna) =>
         found.push(Change { antenna, kind: :altered, is_conflict: true })
       (was, some(theirs), some(mine)) => for at, value in Value.all {
         if was?.get(at) != theirs[at] and mine[at] != theirs[at] {

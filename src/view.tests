@@ -485,6 +485,16 @@ test "m says what each change is, conflicts first" {
     .contains("Took in 7 changes. Kept yours in 4 conflicts. 2 antennas have no code.")
 }
 
+test "m shows each new link of an antenna that I removed, even to a new or removed one" {
+  var desk = Desk.new("{header}A,0,0,1,1,C\nB,0,0,2,1,\nC,0,0,3,1,\nD,0,0,4,1,\n", size: (100, 30))
+  _ = desk.press("/C\rxx")
+  desk.set_field("A,0,0,1,1,C\nB,0,0,2,1,C\nC,0,0,3,1,A B D\nD,0,0,4,1,\nN,0,0,5,1,C\n")
+  screen = desk.press("m")
+  expect screen.contains("C: link to B added, link to D added, link to N added; you removed it")
+  expect screen.contains("D: link to C added; you removed it")
+  expect desk.press("\r").contains("Took in 1 change. Kept yours in 2 conflicts.")
+}
+
 test "a long list of others' changes scrolls, and Esc changes nothing" {
   var desk = Desk.new(header)
   desk.set_field(List.filled_by(60, at => "N{at},0,0,1,1,\n").join(""))
