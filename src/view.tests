@@ -353,6 +353,19 @@ test "/ finds an antenna by its name, or by a part of it" {
   expect desk.press("/zoo\r").contains("No antenna's name contains zoo.")
 }
 
+test "a search takes Σ, σ and ς for one letter, and I, i, İ and ı too, but minds other accents" {
+  names = ["ΑΘΗΝΑ", "ΘΕΣΣΑΛΟΝΙΚΗ-1", "ΚΟΣΜΟΣ-1", "İzmir-1", "Diyarbakır-1"]
+  var desk = Desk.new(header + names.map(name => "{name},0,0,1,1,\n").join(""))
+  (typed, row) = each(
+    (each("ΘΕΣ", "ΘΕΣΣ", "θεσ"), 1),
+    (each("ΚΟΣ", "κοσμοσ", "κοσμος"), 2),
+    (each("izmir", "IZMIR", "İZMİR"), 3),
+    ("DIYARBAKIR", 4),
+  )
+  expect desk.press("/{typed}\r").contains("Clashes of {names[row]}")
+  expect desk.press("/αθήνα\r").contains("No antenna's name contains αθήνα.")
+}
+
 test "c lists the changes by phase, and warns of what's left to do" {
   var desk = Desk.new()
   untouched = desk.press("c")
