@@ -22,6 +22,7 @@ None.
 10. A save that fails or is cut short never makes others' changes look like my edits.
 11. `g` changes nothing in my plan but the codes of antennas that had none.
 12. Each antenna that `g` names or counts as left really has no free code.
+13. A search finds every name that contains just what I typed.
 
 ## Other rules
 - A reuse distance is a straight line, rounded down. Codes that tie are listed from the lowest.
@@ -43,6 +44,7 @@ None.
 - A code that clashes can be typed, and saved with a warning. One outside the pool can't be typed,
   but is kept if a file has it.
 - A name is one word, without commas or semicolons. Capitals matter, except in a search.
+  There ß is also ss, since its capital is SS.
 - Antennas are matched by name, so one that's in field.csv can't be renamed. One that's in field.csv
   and not in plan.csv is listed for removal, even if it only reached field.csv later.
 - A new antenna starts with the selected one's position and phases, and no code or neighbors.

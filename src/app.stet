@@ -162,10 +162,26 @@ pub fn App.next_clash(edit self) {
 
 // Finds the antenna with that name, or else the next one whose name contains the text.
 fn App.search(self, typed: Str) -> Row {
-  wanted = unicode.lower(typed.trim())
+  wanted = Caseless(typed.trim())
   @current.plan.find(typed.trim())
-    else @next_row_where(row => unicode.lower(@current.plan.antennas[row].name).contains(wanted))
+    else @next_row_where(row => Caseless(@current.plan.antennas[row].name).contains(wanted))
     else fail Refusal { message: "No antenna's name contains {typed.trim()}." }
+}
+
+// A text without its capitals, in two ways. `by_letter` keeps each part of the text as a part.
+// `spelled_out` also covers letters whose other case is longer, such as ß and SS.
+data Caseless { by_letter: Text, spelled_out: Text }
+
+fn Caseless.new(text: Str) -> Caseless {
+  by_letter = unicode.fold_simple(text).replace("İ", "i").replace("ı", "i")
+
+  // Spelling out splits some accents from their letters, so they're joined again.
+  spelled_out = unicode.nfc(unicode.fold_full(by_letter).replace("i\u{307}", "i"))
+  Caseless { by_letter, spelled_out }
+}
+
+fn Caseless.contains(self, part: Caseless) -> Bool {
+  @by_letter.contains(part.by_letter) or @spelled_out.contains(part.spelled_out)
 }
 
 // Looks below the selected row, and then from the top.
