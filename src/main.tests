@@ -757,6 +757,38 @@ test "an m with nothing to list leaves the save to say that field.csv changed" w
   })
 }
 
+test "a refused renaming leaves c or a save to say that field.csv changed" with scenarios {
+  in_town(() => {
+    program = start_on(trio)
+    press(program, "7\raN\rs", "Saved")
+    put_field("{trio.replace("A,0,0,1", "A,0,0,7")}N,0,0,,1,\n")
+    expect_notice(
+      program,
+      "{"\x1b[D".repeat(3)}\x7fM\r",
+      "The crews know N by that name, so it has to keep it.",
+    )
+    expect not screen(program).contains("as typed")
+
+    press(program, "\x1b", "q quit")
+    (key, news) = each(
+      ("c", "field.csv has changed. Press s to write the list from it."),
+      ("s", "Saved, with 0 jobs in changes.csv. field.csv has changed. 1 antenna has no code."),
+    )
+    program.type_text(key)
+    expect becomes_true(5s, () => screen(program).lines().any(line => line.trim() == news))
+  })
+}
+
+test "under m's box, it just says that field.csv has changed" with scenarios {
+  in_town(() => {
+    program = start_on(trio)
+    put_field(trio.replace("A,0,0,1", "A,0,0,9"))
+    press(program, "m", "A: code 1 → 9")
+    expect shows_row(program, "field.csv has changed.")
+    expect_notice(program, "\r", "Took in 1 change.")
+  })
+}
+
 // `has_saved` can miss a notice that's drawn over an earlier one.
 fn try_to_save(program: HostProcess, edits: Str) {
   program.type_text("{edits}s")
