@@ -3,7 +3,7 @@ import ./folder { Project, Saved }
 import ./numbers
 import ./others
 import ./plan { Code, Pool }
-import ./samples { DrawnPlan, Rollout, build, phases_of }
+import ./samples { DrawnPlan, Few, Rollout, build, phases_of }
 import ./sheet
 
 const down = "\x1b[B"
@@ -534,6 +534,36 @@ test "undo and redo take the base along" {
   // The crews set my code, and a save makes that the base. Redo comes back to that one.
   desk.set_field("A,0,0,2,1,\n")
   expect desk.press("sur4\rm").contains("field.csv has no changes by others.")
+}
+
+const to_names = left.repeat(3)
+
+// `keys` leave the move's message on the screen, and `then` goes back to the table.
+table Move     | keys: Text               | then: Str {
+  list_jobs    | "c"                      | escape
+  list_others  | "m"                      | escape
+  take_in      | "m"                      | "\r{escape}"
+  save         | "s"                      | ""
+  rename       | "aN\r{to_names}\x7fM\r"  | "x"
+  rename_known | "/A\r{to_names}\x7fM\r"  | escape
+  rename_badly | "aN\r{to_names}\x7fM,\r" | "{escape}x"
+  search       | "/A\r"                   | ""
+}
+
+test "each change of field.csv is told once, by the first move that can, with no wrong advice" (
+  steps: List<(Few, Move)>,
+) {
+  var desk = Desk.new("{header}A,0,0,0,1,\n"), told: Few = 0
+  for (code, move) in steps.first_items(12) {
+    desk.set_field("A,0,0,{code},1,\n")
+    screen = desk.press(move.keys)
+    is_listing_others = desk.app.dialog is some(:changes_by_others(_, _))
+    can_tell = is_listing_others or move is :list_jobs | :save | :rename
+    expect screen.contains("field.csv has changed.") == (can_tell and code != told)
+    expect screen.contains("Press s") == (move is :list_jobs | :rename and code != told)
+    if can_tell { told = code }
+    _ = desk.press(move.then)
+  }
 }
 
 // With just code 1, P is left and N is coded.
