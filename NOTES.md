@@ -89,8 +89,10 @@ None.
   drop them.
 - A file with a mistake isn't opened: the program says where it is, and exits with 1.
 - field.csv is read again for each save, `c`, `m` and renaming, and the program says if it has
-  changed. An `m` with nothing to list leaves that to the next of them. If field.csv has a mistake,
-  they fail, though a save still writes plan.csv and the base. pool.txt is only read at the start.
+  changed. An `m` with nothing to list, or a renaming that's refused for any reason, leaves that to
+  the next of them. Only `c` and a renaming add that `s` writes the list from it. If field.csv has a
+  mistake, they fail, though a save still writes plan.csv and the base. pool.txt is only read at the
+  start.
 - A save is refused if a link makes plan.csv, base.csv or changes.csv the same file as another of
   the five.
 - A save is only refused over someone else's plan.csv. If theirs changed just the base, mine

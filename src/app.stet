@@ -33,6 +33,8 @@ pub type Notice = info(Text) | warning(Text)
 pub type App {
   // What field.csv held when it was last read.
   pub readonly field: Frozen<Field>,
+  // What it held at the start, or when the planner was last told that it had changed.
+  told_field: Frozen<Field>,
   // The table that the plan was made from.
   pub readonly base: Frozen<Field>,
   pub readonly pool: Frozen<Pool>,
@@ -85,6 +87,7 @@ pub fn App.new(take project: Project) -> App {
   now = Frozen.of(field)
   App {
     field: now,
+    told_field: now,
     base: if take base is some(kept) { Frozen.of(kept) } else { now },
     pool: Frozen.of(pool),
     saved_plan: proof_only(plan),
@@ -241,6 +244,13 @@ pub fn App.enter(edit self) {
   @prompt = none
 }
 
+// Enters a name, which `field` may rule out. A refusal leaves no room for news of the field.
+pub fn App.rename(edit self, take field: Field) {
+  @set_field(field)
+  @enter()
+  if @prompt is none { @warn_of_changed_field() }
+}
+
 // A new antenna is most often another sector of a site, so it starts from the selected one.
 fn App.add(edit self, take name: Text) {
   proved require every antenna in @current.plan.antennas { antenna.name != name }
@@ -362,33 +372,31 @@ fn App.go_to(edit self, take step: Step) -> Step {
 
 pub fn App.warn(edit self, message: Str) { @notice = :warning(message) }
 
-// Returns whether the crews' table has changed.
-fn App.set_field(edit self, take field: Field) -> Bool {
-  has_changed = not field.has_same_rows(@field.value)
-
+fn App.set_field(edit self, take field: Field) {
   // An unchanged file goes on sharing its memory with the base.
   if field.text != @field.text { @field = Frozen.of(field) }
-  has_changed
 }
 
-// For a field.csv that was read outside a save.
-pub fn App.update_field(edit self, take field: Field) {
-  if @set_field(field) {
-    @warn("field.csv has changed. Press s to write the list from it.")
-  }
+// Returns what to say if the crews' table has changed, and counts the planner as told.
+fn App.take_news(edit self) -> Text? {
+  told = replace(edit @told_field, @field)
+  if @field.value.has_same_rows(told.value) { none } else { "field.csv has changed." }
+}
+
+fn App.warn_of_changed_field(edit self) {
+  if @take_news() is some(news) { @warn("{news} Press s to write the list from it.") }
 }
 
 pub fn App.show_others(edit self, take field: Field) {
   found = others.find(@base.value, field, @current.plan)
-
-  // The field isn't updated here, so that the next save still says if it has changed.
   if found.is_empty() {
     @notice = :info("field.csv has no changes by others.")
     return
   }
 
   links = others.new_links(@base.value, field, changes.index(@current.plan))
-  @update_field(field)
+  @set_field(field)
+  if @take_news() is some(news) { @warn(news) }
   @dialog = :changes_by_others(Frozen.of(found), Frozen.of(links))
 }
 
@@ -420,7 +428,9 @@ pub fn App.take_in(edit self, shown: [others.Change]) {
   }
 }
 
-pub fn App.show_changes(edit self) {
+pub fn App.show_changes(edit self, take field: Field) {
+  @set_field(field)
+  @warn_of_changed_field()
   @dialog = :change_list(Frozen.of(changes.between(@field.value, @current.plan)))
 }
 
@@ -457,7 +467,8 @@ pub fn App.saved(edit self, take saved: Saved) {
   @saved_plan = proof_only(@current.plan)
   message = "Saved, with {saved.jobs.with_noun("job", "jobs")} in changes.csv."
   var warnings = List<Text>()
-  if @set_field(saved.field) { warnings.push("field.csv has changed.") }
+  @set_field(saved.field)
+  if @take_news() is some(news) { warnings.push(news) }
   if saved.changes_by_others > 0 {
     warnings.push(others_warning(saved.changes_by_others))
   } else {

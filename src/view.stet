@@ -111,8 +111,8 @@ fn commands(edit app: App, save: fn(edit App), read_field: fn(edit App) -> Field
   if app.has_selection() and ui.is_pressed(:char('x')) { app.remove() }
   if ui.is_pressed(:char('u')) { app.undo() }
   if ui.is_pressed(:char('r')) { app.redo() }
-  if ui.is_pressed(:char('c'), help: "changes") and reread_field(edit app, read_field) {
-    app.show_changes()
+  if ui.is_pressed(:char('c'), help: "changes") and read_field(edit app) is some(field) {
+    app.show_changes(field)
   }
 
   if ui.is_pressed(:char('m')) and read_field(edit app) is some(field) { app.show_others(field) }
@@ -123,13 +123,6 @@ fn commands(edit app: App, save: fn(edit App), read_field: fn(edit App) -> Field
   }
 
   ui.key_help()
-}
-
-// Returns false if field.csv can't be used.
-fn reread_field(edit app: App, read_field: fn(edit App) -> Field?) -> Bool {
-  field = read_field(edit app) else return false
-  app.update_field(field)
-  true
 }
 
 // The input keeps the focus, even after Tab or a click, until it's entered or canceled.
@@ -145,7 +138,11 @@ fn prompt_line(edit app: App, prompt: Prompt, read_field: fn(edit App) -> Field?
     if ui.text_input("typed", edit app.typed) {
       // Only an antenna that the crews don't have yet can be renamed.
       is_renaming = prompt is :cell and app.column is :name
-      if not is_renaming or reread_field(edit app, read_field) { app.enter() }
+      if not is_renaming {
+        app.enter()
+      } else if read_field(edit app) is some(field) {
+        app.rename(field)
+      }
     }
 
     ui.label(" Enter accept  Esc cancel", style: grid.faint, width: :fit)
