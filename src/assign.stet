@@ -99,6 +99,7 @@ pub fn missing_codes(before: Plan, pool: Pool, phase: Phase?) -> Outcome {
       }
     }
 
+    // `coded` counts just the codes that the plan has gained.
     invariant coded == uncoded(before) - uncoded(plan) and (coded == 0) == (plan == before)
     invariant is_rising(left) and every other in left {
       other < row and is_wanted(before, other, phase) and is_stuck(plan, other, pool)
