@@ -10,8 +10,8 @@ None.
 4. In my plan, if A is a neighbor of B, then B is a neighbor of A.
 5. Crews who carry out the change list end up with just my plan, in time for each phase, with each
    link at both ends, even from a field whose links are one-sided or name antennas that are gone.
-6. My work isn't lost unless I say so, and saving it doesn't overwrite someone else's. Ctrl-C, SIGTERM,
-   SIGHUP and closing the terminal never lose it, whatever the program is doing.
+6. My work isn't lost unless I say so, and saving it doesn't overwrite someone else's. Ctrl-C,
+   SIGTERM, SIGHUP and closing the terminal never lose it, whatever the program is doing.
 7. If the crews do all the jobs due up to some phase, and I put the result in field.csv, the program
    opens. With my saved plan unchanged, the next list has just the jobs that were left, each due
    when it was.
@@ -68,8 +68,8 @@ None.
   with its links, and the list undoes theirs.
 - It's also a conflict if I removed an antenna, and field.csv links it to another of its antennas
   where the base doesn't. That's one conflict for the antenna, however many links and values
-  changed, and `m` shows each new link. If I removed both ends, each has one. A link that was dropped
-  from it is no change.
+  changed, and `m` shows each new link. If I removed both ends, each has one. A link that was
+  dropped from it is no change.
 - No other link is a conflict, even if the base lacks one of its antennas. If others and I both
   added N, a link that only they gave it is taken in.
 - Nothing is taken in without `m`, which lists the conflicts first. Enter takes all in, from the
