@@ -1,20 +1,15 @@
 import io
 import system { FakeDisk }
 import ./folder
-import ./samples { DrawnPlan, Rollout, build, name_of, phases_of }
+import ./samples {
+  DrawnPlan, Rollout, as_built, build, field_of, header, name_of, phases_of, plan_of,
+}
 
 with Fs, Disk, FileInfo, FileControl = FakeDisk.new()
 
-const header = "name,east,north,code,phases,neighbors\n"
-
-fn table_of(rows: Str) -> Plan { sheet.read("{header}{rows}", :refuse) }
-
-// The field once the crews have set up the table, with each link at both ends.
-fn field_of(rows: Str) -> Field { sheet.read_field(sheet.write(table_of(rows))) }
-
 test "the list gives each job, by phase" {
-  field = field_of("A,0,0,1,1-3,B Old\nB,5,5,2,2-3,\nOld,9,9,3,1,\n")
-  plan = table_of("A,0,0,4,1-2,B New\nB,5,6,2,2-3,\nNew,9,9,,3,\n")
+  field = as_built(plan_of("A,0,0,1,1-3,B Old\nB,5,5,2,2-3,\nOld,9,9,3,1,\n"))
+  plan = plan_of("A,0,0,4,1-2,B New\nB,5,6,2,2-3,\nNew,9,9,,3,\n")
   expect to_csv(between(field, plan)) == """
     before_phase,antenna,action,from,to
     1,Old,remove,E 9 N 9,
@@ -32,32 +27,32 @@ test "the list gives each job, by phase" {
 }
 
 test "the order of rows and of neighbors is no change" {
-  field = field_of("A,0,0,1,1,B C\nB,0,0,2,1,\nC,0,0,3,1,\n")
-  expect between(field, table_of("C,0,0,3,1,A\nB,0,0,2,1,A\nA,0,0,1,1,\n")).is_empty()
+  field = as_built(plan_of("A,0,0,1,1,B C\nB,0,0,2,1,\nC,0,0,3,1,\n"))
+  expect between(field, plan_of("C,0,0,3,1,A\nB,0,0,2,1,A\nA,0,0,1,1,\n")).is_empty()
 }
 
 test "neighbors are dropped in the order of the field's rows, each once" {
-  field = sheet.read_field("{header}A,0,0,1,1,Gone B C B Gone\nC,0,0,3,1,\nB,0,0,2,1,\n")
-  plan = table_of("A,0,0,1,1,\nB,0,0,2,1,\nC,0,0,3,1,\n")
+  field = field_of("A,0,0,1,1,Gone B C B Gone\nC,0,0,3,1,\nB,0,0,2,1,\n")
+  plan = plan_of("A,0,0,1,1,\nB,0,0,2,1,\nC,0,0,3,1,\n")
   expect between(field, plan).map(change => change.from[..]) == ["C", "B", "Gone"]
 }
 
 test "a neighbor that's listed before it's installed needn't be added again" {
-  field = sheet.read_field("{header}A,0,0,1,1,New\n")
-  changes = between(field, table_of("A,0,0,1,1,New\nNew,0,0,2,2,\n"))
+  field = field_of("A,0,0,1,1,New\n")
+  changes = between(field, plan_of("A,0,0,1,1,New\nNew,0,0,2,2,\n"))
   expect changes.map(change => change.antenna[..]) == ["New", "New", "New", "New"]
 }
 
 test "a change of phases is due before the first that differs, however late" {
   last = each(2..=99)
   (had, wanted) = each((last, last - 1), (last - 1, last))
-  changes = between(field_of("A,0,0,1,1-{had},\n"), table_of("A,0,0,1,1-{wanted},\n"))
+  changes = between(as_built(plan_of("A,0,0,1,1-{had},\n")), plan_of("A,0,0,1,1-{wanted},\n"))
   expect changes.map(change => (Int(change.phase), change.action)) == [(last, Action.set_phases)]
 }
 
 test "late jobs are in the order of their phases' numbers" {
-  field = field_of("A,0,0,1,10 99,B\nB,0,0,2,9,\nOld,0,0,3,98-99,\nC,0,0,4,99,\n")
-  plan = table_of("A,0,0,5,10 50,C\nB,1,0,2,9,\nC,0,0,4,99,\n")
+  field = as_built(plan_of("A,0,0,1,10 99,B\nB,0,0,2,9,\nOld,0,0,3,98-99,\nC,0,0,4,99,\n"))
+  plan = plan_of("A,0,0,5,10 50,C\nB,1,0,2,9,\nC,0,0,4,99,\n")
   expect to_csv(between(field, plan)) == """
     before_phase,antenna,action,from,to
     9,B,move,E 0 N 0,E 1 N 0
@@ -73,8 +68,8 @@ test "late jobs are in the order of their phases' numbers" {
 }
 
 test "the crews' file keeps signs, the ends of ranges and odd names" {
-  field = field_of("Mühle,-100000000,-1,0,1,\n")
-  plan = table_of("Mühle,100000000,1,65535,1,\nmühle,-1,-2,0,99,\n")
+  field = as_built(plan_of("Mühle,-100000000,-1,0,1,\n"))
+  plan = plan_of("Mühle,100000000,1,65535,1,\nmühle,-1,-2,0,99,\n")
 
   // The writer quotes a row in which a spreadsheet might take a minus sign for a formula.
   expect to_csv(between(field, plan)) == """
@@ -154,7 +149,7 @@ test "crews who follow the list have the plan on the air in each phase" (
   field = build(first, rollout)
   var plan = build(second, rollout)
   plan.remove(Int(removed) % plan.size())
-  changes = between(sheet.read_field(sheet.write(field)), plan)
+  changes = between(as_built(field), plan)
   expect_plan_in_time(masts_of(field), changes, plan, rollout)
 }
 

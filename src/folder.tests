@@ -1,10 +1,8 @@
 import file_details
 import system { FakeDisk }
-import ./samples { Few }
+import ./samples { Few, header }
 
 with Fs, Disk, FileInfo, FileControl = FakeDisk.new()
-
-const header = "name,east,north,code,phases,neighbors\n"
 
 fn put(name: Str, text: Str) {
   io.make_folders("town")

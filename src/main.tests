@@ -5,8 +5,9 @@ import extra/tui
 import server/scenarios {
   CommandResult, HostProcess, becomes_true, read_file, run_command, start_command, write_file,
 }
+import ./samples { header, pair }
 
-const field = "name,east,north,code,phases,neighbors\nMill,0,0,1,1,Dock\nDock,600,0,1,1,Mill\n"
+const field = "{header}Mill,0,0,1,1,Dock\nDock,600,0,1,1,Mill\n"
 
 fn in_town(scene: fn()) {
   scenarios.run(main, autostart: false, files: [("town/field.csv", field)], scene)
@@ -380,8 +381,6 @@ test "it saves however the folder's name is written" with scenarios {
   })
 }
 
-const header = "name,east,north,code,phases,neighbors\n"
-
 // Starts the program on a field.csv with these rows.
 fn start_on(rows: Str) -> HostProcess {
   write_file("town/field.csv", "{header}{rows}")
@@ -511,8 +510,6 @@ test "renaming fails while field.csv has a mistake" with scenarios {
     expect shows_row(program, "N 0 0 - 1 -") and not shows_row(program, "M 0 0 - 1 -")
   })
 }
-
-const pair = "A,0,0,1,1,B\nB,100,0,2,1,A\n"
 
 fn quit(program: HostProcess) {
   program.type_text("q")

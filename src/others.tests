@@ -1,13 +1,5 @@
-import ./samples { Few, name_of }
+import ./samples { Few, field_of, header, name_of, pair, plan_of }
 import ./sheet
-
-const header = "name,east,north,code,phases,neighbors\n"
-
-fn field_of(rows: Str) -> Field { sheet.read_field("{header}{rows}") }
-
-fn plan_of(rows: Str) -> Plan { sheet.read("{header}{rows}", :refuse) }
-
-const pair = "A,0,0,1,1,B\nB,100,0,2,1,A\n"
 
 test "each value is one change, and conflicts come first" {
   field = field_of("A,50,60,4,1,B\nB,100,0,600,1 2,A\n")
@@ -60,7 +52,8 @@ test "new antennas come last, in the field's order, with their links to those th
     == "{header}A,0,0,1,1,N\nD,0,0,9,1,Z\nZ,0,0,5,1,D N\nN,0,0,6,1,A Z\n"
 }
 
-// A slow model of the ticket's words, on tables of up to five antennas.
+// A slow model of NOTES.md's rules for changes by others, on tables of up to five antennas. It
+// shares no helper with the code that it checks.
 
 data Site { east: Few, north: Few, code: Few?, last_phase: Few, listed: u8 }
 data Edit { row: u8, part: u8, site: Site? }

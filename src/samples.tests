@@ -1,5 +1,21 @@
-// Plans for tests, written by hand or generated.
+// Tables for tests, written by hand or generated.
+import ./field { Field }
 import ./plan { Antenna, Code, Phase, Phases, Plan, Row }
+import ./sheet
+
+pub const header = "name,east,north,code,phases,neighbors\n"
+
+// A link that the rows list at one end holds at both.
+pub fn plan_of(rows: Str) -> Plan { sheet.read("{header}{rows}", :refuse) }
+
+// Each antenna has just the neighbors that its own row lists.
+pub fn field_of(rows: Str) -> Field { sheet.read_field("{header}{rows}") }
+
+// The field once the crews have set up all of a plan, with each link at both ends.
+pub fn as_built(plan: Plan) -> Field { sheet.read_field(sheet.write(plan)) }
+
+// Two neighbors that don't clash.
+pub const pair = "A,0,0,1,1,B\nB,100,0,2,1,A\n"
 
 // The antennas are called A, B, C and so on, and stand 1 km apart in a line.
 pub fn line_of(antennas: [(Code?, Phases)], links: [(Row, Row)]) -> Plan {

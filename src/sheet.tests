@@ -1,6 +1,4 @@
-import ./samples { DrawnPlan, Rollout, build }
-
-const header = "name,east,north,code,phases,neighbors\n"
+import ./samples { DrawnPlan, Rollout, build, header }
 
 test "a link that's listed at one end is saved at both" {
   plan = read("{header}A,0,-5,7,1-3,B C\nB,10,20,,2,\nC,1,2,0,1,A\n", :refuse)

@@ -3,14 +3,13 @@ import ./folder { Project, Saved }
 import ./numbers
 import ./others
 import ./plan { Code, Pool }
-import ./samples { DrawnPlan, Few, Rollout, build, phases_of }
+import ./samples { DrawnPlan, Few, Rollout, as_built, build, field_of, header, phases_of }
 import ./sheet
 
 const down = "\x1b[B"
 const right = "\x1b[C"
 const left = "\x1b[D"
 const escape = "\x1b"
-const header = "name,east,north,code,phases,neighbors\n"
 
 // Mill and Dock clash in phase 2, and Dock and Park confuse Hill in phase 3.
 const town = """
@@ -27,7 +26,7 @@ type Desk { app: App, field: Field, session: ui.Session }
 
 fn Desk.new(rows: Str = town, size: (Int, Int) = (80, 24), take pool: Pool = [1, 2, 3, 4]) -> Desk {
   plan = sheet.read(rows, :refuse) catch e { panic("{e.message}") }
-  field = sheet.read_field(sheet.write(plan)) catch e { panic("{e.message}") }
+  field = as_built(plan) catch e { panic("{e.message}") }
   var desk = Desk {
     app: App.new(Project { field, plan, pool }),
     field,
@@ -58,7 +57,7 @@ fn Desk.press(edit self, keys: Str) -> Text {
 }
 
 fn Desk.set_field(edit self, rows: Str) {
-  @field = sheet.read_field("{header}{rows}") catch e { panic("{e.message}") }
+  @field = field_of(rows) catch e { panic("{e.message}") }
 }
 
 fn Desk.highlighted(edit self) -> Text { ui.highlighted_text(@frame()).trim() }

@@ -5,7 +5,7 @@ import io
 import net
 import tasks
 import extra/tui
-import ./typing { press }
+import ./typing { header, press }
 
 const columns = 250
 const rows = 200
@@ -22,7 +22,7 @@ fn nearly_planned(column: Int, row: Int) -> Text {
 
 // 50,000 antennas on a grid, each with up to 24 neighbors.
 fn network(code_and_phases: fn(Int, Int) -> Text) -> Text {
-  var text = "name,east,north,code,phases,neighbors\n"
+  var text: Text = header
   for row in 0..rows {
     for column in 0..columns {
       text.add("{name(column, row)},{column * 500},{row * 500},{code_and_phases(column, row)},")

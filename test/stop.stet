@@ -4,9 +4,8 @@ import io
 import net
 import tasks
 import extra/tui
-import ./typing { press }
+import ./typing { header, press }
 
-const header = "name,east,north,code,phases,neighbors\n"
 const antennas = 50_000
 
 fn table_of(row: fn(Int) -> Text) -> Text { header + List.filled_by(antennas, row).join("") }

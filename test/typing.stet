@@ -5,6 +5,9 @@ import settings
 import tasks
 import extra/tui
 
+// The first line of the tables that scripts give it.
+pub const header = "name,east,north,code,phases,neighbors\n"
+
 // Starts it on a folder, and returns it with its terminal.
 pub fn start(folder: Path) -> (exec.Child, net.ConnId) {
   program = settings.program("PROGRAM") else panic("PROGRAM isn't set")
