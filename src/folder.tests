@@ -68,14 +68,36 @@ test "without plan.csv, a missing antenna is a mistake like any other in field.c
   }
 }
 
-fn recoded(project: Project) -> Plan { project.plan.with_code(0, 2) }
+// What a planner's program holds between opening the folder and saving in it.
+type Planner { project: Project, on_disk: Frozen<OnDisk> }
+
+fn Planner.new() -> Planner {
+  (project, opened) = open("town")
+  Planner { project, on_disk: Frozen.of(opened) }
+}
+
+// Opens a folder that has just a field.csv, in which A has code 1.
+fn Planner.with_one_antenna() -> Planner {
+  put("field.csv", "{header}A,0,0,1,1,\n")
+  Planner.new()
+}
+
+// The plan that was opened, with this code for its first antenna.
+fn Planner.recoded(self, code: Code) -> Plan { @project.plan.with_code(0, code) }
+
+fn Planner.save(edit self, plan: Plan) -> Saved {
+  save("town", edit @on_disk, plan, @project.field)
+}
+
+// For a save that a test has set up to fail. Returns whether it worked, and ignores why it didn't.
+fn Planner.try_to_save(edit self, plan: Plan) -> Bool {
+  (@save(plan) catch _ { none }) is not none
+}
 
 test "saving writes the plan and the change list, and leaves the field's table" {
-  put("field.csv", "{header}A,0,0,1,1,\n")
-  (project, opened) = open("town")
-  var on_disk = Frozen.of(opened)
-  expect save("town", edit on_disk, project.plan, project.field).jobs == 0
-  expect save("town", edit on_disk, recoded(project), project.field).jobs == 1
+  var planner = Planner.with_one_antenna()
+  expect planner.save(planner.project.plan).jobs == 0
+  expect planner.save(planner.recoded(2)).jobs == 1
   expect io.read_text("town/field.csv") == "{header}A,0,0,1,1,\n"
   expect io.read_text("town/plan.csv") == "{header}A,0,0,2,1,\n"
   expect io.read_text("town/changes.csv").ends_with("to\n1,A,set code,1,2\n")
@@ -88,40 +110,35 @@ test "saving writes the plan and the change list, and leaves the field's table" 
 
 test "a plan that begins with a byte-order mark can be saved again" {
   put("plan.csv", "\u{feff}{header}Mühle,0,0,1,1,\n")
-  (project, opened) = open("town")
-  var on_disk = Frozen.of(opened)
-  expect save("town", edit on_disk, project.plan, project.field).jobs == 3
+  var planner = Planner.new()
+  expect planner.save(planner.project.plan).jobs == 3
 }
 
 test "after a power cut the plan is whole, and a list that doesn't match it is noticed" {
-  put("field.csv", "{header}A,0,0,1,1,\n")
-  (project, opened) = open("town")
-  var on_disk = Frozen.of(opened)
-  _ = save("town", edit on_disk, project.plan, project.field)
+  var planner = Planner.with_one_antenna()
+  _ = planner.save(planner.project.plan)
 
   Disk.power_loss_after = each(0..40)
-  is_saved = (save("town", edit on_disk, recoded(project), project.field).jobs catch _ { 0 }) == 1
+  is_saved = planner.try_to_save(planner.recoded(2))
   Disk.restart(each(0..10))
 
   (found, _) = open("town")
-  has_new_plan = found.plan == recoded(project)
+  has_new_plan = found.plan == planner.recoded(2)
   has_new_list = io.read_text("town/changes.csv").contains("set code")
-  expect has_new_plan or found.plan == project.plan
+  expect has_new_plan or found.plan == planner.project.plan
   expect found.is_list_stale == (has_new_plan != has_new_list)
   if is_saved { expect has_new_plan and has_new_list }
 }
 
 test "a save works the second time, wherever the disk failed the first" {
-  put("field.csv", "{header}A,0,0,1,1,\n")
-  (project, opened) = open("town")
-  var on_disk = Frozen.of(opened)
+  var planner = Planner.with_one_antenna()
 
   Disk.failing_changes = [each(0..40)]
-  _ = save("town", edit on_disk, recoded(project), project.field).jobs catch _ { 0 }
+  _ = planner.try_to_save(planner.recoded(2))
   Disk.failing_changes = []
 
-  latest = project.plan.with_code(0, each(2, 3))
-  expect save("town", edit on_disk, latest, project.field).jobs == 1
+  latest = planner.recoded(each(2, 3))
+  expect planner.save(latest).jobs == 1
   (found, _) = open("town")
   expect found.plan == latest and not found.is_list_stale
 }
@@ -135,8 +152,7 @@ test "a save doesn't write over another of the files by way of a link" {
     ("base.csv", "{header}A,0,0,1,1,\n"),
   ]
   for (name, text) in files { put(name, text) }
-  (project, opened) = open("town")
-  var on_disk = Frozen.of(opened)
+  var planner = Planner.new()
 
   // One of the two is a file that a save writes.
   (link, target) = (each(0..5), each(0..5))
@@ -144,7 +160,7 @@ test "a save doesn't write over another of the files by way of a link" {
   io.remove("town/{files[link].0}")
   file_details.make_symlink_below(io.Folder.open_to_edit("town"), files[link].0, files[target].0)
 
-  expect (save("town", edit on_disk, recoded(project), project.field) catch _ { none }) is none
+  expect not planner.try_to_save(planner.recoded(2))
 
   // A link from changes.csv is only met once the plan has been written.
   expected = if (link, target) == (3, 2) { "{header}A,0,0,2,1,\n" } else { files[target].1 }
@@ -154,44 +170,34 @@ test "a save doesn't write over another of the files by way of a link" {
 test "plan.csv may be a link to a file of its own" {
   put("spring.csv", "{header}A,0,0,1,1,\n")
   file_details.make_symlink("spring.csv", "town/plan.csv")
-  (project, opened) = open("town")
-  var on_disk = Frozen.of(opened)
-  _ = save("town", edit on_disk, recoded(project), project.field)
+  var planner = Planner.new()
+  _ = planner.save(planner.recoded(2))
   expect io.read_text("town/spring.csv") == "{header}A,0,0,2,1,\n"
 }
 
 test "a save gives up on another that's stuck, and works once that has ended" {
-  put("field.csv", "{header}A,0,0,1,1,\n")
-  (project, opened) = open("town")
-  var on_disk = Frozen.of(opened)
+  var planner = Planner.with_one_antenna()
   stuck = io.lock("town/")
-  expect save("town", edit on_disk, recoded(project), project.field) fails io.Error {
-    reason: :busy,
-    ..,
-  }
+  expect planner.save(planner.recoded(2)) fails io.Error { reason: :busy, .. }
 
   _ = take stuck
-  expect save("town", edit on_disk, recoded(project), project.field).jobs == 1
+  expect planner.save(planner.recoded(2)).jobs == 1
 }
 
 test "a disk without locks can be saved on" {
-  put("field.csv", "{header}A,0,0,1,1,\n")
-  (project, opened) = open("town")
-  var on_disk = Frozen.of(opened)
+  var planner = Planner.with_one_antenna()
   Disk.has_flock = false
-  expect save("town", edit on_disk, recoded(project), project.field).jobs == 1
+  expect planner.save(planner.recoded(2)).jobs == 1
 }
 
 test "a save works again after the disk went away in the middle of one" {
-  put("field.csv", "{header}A,0,0,1,1,\n")
-  (project, opened) = open("town")
-  var on_disk = Frozen.of(opened)
+  var planner = Planner.with_one_antenna()
 
   go_away_after(each(0..=120))
-  _ = save("town", edit on_disk, recoded(project), project.field).jobs catch _ { 0 }
+  _ = planner.try_to_save(planner.recoded(2))
   Disk.failing_calls = []
 
-  expect save("town", edit on_disk, project.plan.with_code(0, 3), project.field).jobs == 1
+  expect planner.save(planner.recoded(3)).jobs == 1
 }
 
 // Every later call fails, as when a network drive is lost.
@@ -205,55 +211,39 @@ test "after any failed saves, one is refused just if someone else has written" (
   attempts: List<Attempt>,
   has_other_written: Bool,
 ) {
-  put("field.csv", "{header}A,0,0,1,1,\n")
-  (project, opened) = open("town")
-  var on_disk = Frozen.of(opened)
+  var planner = Planner.with_one_antenna()
   for attempt in attempts.first_items(8) {
     go_away_after(attempt.calls)
-    _ = save(
-      "town",
-      edit on_disk,
-      project.plan.with_code(0, attempt.code),
-      project.field,
-    ).jobs catch _ {
-      0
-    }
-
+    _ = planner.try_to_save(planner.recoded(attempt.code))
     Disk.failing_calls = []
   }
 
   if has_other_written {
     put("plan.csv", "{header}A,0,0,9,1,\n")
-    expect save("town", edit on_disk, recoded(project), project.field) fails io.Error {
-      reason: :changed,
-      ..,
-    }
+    expect planner.save(planner.recoded(2)) fails io.Error { reason: :changed, .. }
   } else {
-    expect save("town", edit on_disk, recoded(project), project.field).jobs == 1
+    expect planner.save(planner.recoded(2)).jobs == 1
   }
 
   expect open("town").0.plan.antennas[0].code == if has_other_written { 9 } else { 2 }
 }
 
 test "the base is kept while others have changes, even if field.csv then has a mistake" {
-  put("field.csv", "{header}A,0,0,1,1,\n")
-  (project, opened) = open("town")
-  var on_disk = Frozen.of(opened)
+  var planner = Planner.with_one_antenna()
   theirs = "{header}A,5,0,1,1,\n"
   put("field.csv", each(theirs, "shopping list"))
-  _ = save("town", edit on_disk, recoded(project), project.field).jobs catch _ { 0 }
+  _ = planner.try_to_save(planner.recoded(2))
 
   put("field.csv", theirs)
   (found, _) = open("town")
-  expect found.plan == recoded(project)
-  expect found.base == project.field and found.changes_by_others == 1
+  expect found.plan == planner.recoded(2)
+  expect found.base == planner.project.field and found.changes_by_others == 1
 }
 
 test "a missing field.csv is kept as an empty base" {
   io.make_folders("town")
-  (project, opened) = open("town")
-  var on_disk = Frozen.of(opened)
-  _ = save("town", edit on_disk, project.plan, project.field)
+  var planner = Planner.new()
+  _ = planner.save(planner.project.plan)
   put("field.csv", "{header}A,0,0,1,1,\n")
   expect open("town").0.changes_by_others == 1
 }
@@ -273,7 +263,7 @@ fn start_moves() -> Frozen<OnDisk> {
   put("field.csv", "{header}A,99,0,1,1,\n")
   put("plan.csv", moved(0))
   put("base.csv", moved(0))
-  Frozen.of(open("town").1)
+  Planner.new().on_disk
 }
 
 // Returns whether the save worked.
@@ -324,7 +314,7 @@ test "however many saves fail or are cut short, the plan has its own base" (move
     (Disk.failing_calls, Disk.power_loss_after) = ([], -1)
     if move.trouble is :power_cut { Disk.restart(Int(move.seed)) }
     if move.is_edited { edit_by_hand() }
-    if move.is_edited or move.trouble is :power_cut { on_disk = Frozen.of(open("town").1) }
+    if move.is_edited or move.trouble is :power_cut { on_disk = Planner.new().on_disk }
     east = east_with_its_base()
     if is_saved { expect east == move.east }
   }
@@ -353,9 +343,9 @@ test "plan.csv keeps its mode, and stays a link, with or without a new base" {
 test "plan.csv may be a link to a file that isn't there yet" {
   put("field.csv", moved(0))
   file_details.make_symlink("spring.csv", "town/plan.csv")
-  var on_disk = Frozen.of(open("town").1)
-  (project, _) = open("town")
-  _ = save(each<Path>("town", "town/", "/here/town"), edit on_disk, project.plan, project.field)
+  var planner = Planner.new()
+  folder = each<Path>("town", "town/", "/here/town")
+  _ = save(folder, edit planner.on_disk, planner.project.plan, planner.project.field)
   expect io.read_text("town/spring.csv") == moved(0)
 }
 
@@ -363,7 +353,7 @@ test "a link to base.csv is refused even if the save itself makes that file" {
   put("field.csv", moved(0))
   name = each("plan.csv", "changes.csv")
   file_details.make_symlink("base.csv", "town/{name}")
-  var on_disk = Frozen.of(open("town").1)
+  var on_disk = Planner.new().on_disk
   expect not save_moved(edit on_disk, 1)
   expect io.read_text("town/plan.csv") == moved(1)
 }
