@@ -5,6 +5,7 @@ import extra/tui
 import server/scenarios {
   CommandResult, HostProcess, becomes_true, read_file, run_command, start_command, write_file,
 }
+import ./keyboard { backspace, ctrl_c, down, escape, left, right, to_names }
 import ./samples { header, pair }
 
 const field = "{header}Mill,0,0,1,1,Dock\nDock,600,0,1,1,Mill\n"
@@ -139,7 +140,7 @@ test "someone else's save stays, however often I try to save" with scenarios {
 test "Ctrl-C and signals set unsaved work aside, and the next sitting says so" with scenarios {
   in_town(() => {
     first = start()
-    first.type_text("7\r\x03")
+    first.type_text("7\r{ctrl_c}")
     expect first.wait_for_exit(5s) == 130
 
     second = start()
@@ -157,7 +158,7 @@ type Stop = ctrl_c | interrupt | terminate | hang_up
 
 fn send(program: HostProcess, stop: Stop) {
   match stop {
-    :ctrl_c => program.type_text("\x03")
+    :ctrl_c => program.type_text(ctrl_c)
     :interrupt => program.signal(:int)
     :terminate => program.signal(:term)
     :hang_up => program.signal(:hup)
@@ -233,7 +234,7 @@ test "Ctrl-C sets nothing aside if the work is saved" with scenarios {
   in_town(() => {
     program = start()
     press(program, "7\rs", "Saved")
-    program.type_text("\x03")
+    program.type_text(ctrl_c)
     expect program.wait_for_exit(5s) == 130 and read_file("town/unsaved-1.csv") is none
   })
 }
@@ -242,7 +243,7 @@ test "work that can't be set aside is printed" with scenarios {
   in_town(() => {
     program = start()
     scenarios.main_host().edit_disk(disk => disk.free_bytes = 0)
-    program.type_text("7\r\x03")
+    program.type_text("7\r{ctrl_c}")
     expect program.wait_for_exit(5s) == 130 and program.terminal_output().contains("Mill,0,0,7")
   })
 }
@@ -296,7 +297,7 @@ test "an antenna that the crews have installed meanwhile keeps its name" with sc
     program = start()
     press(program, "aQuay\rs", "Saved, with 3 jobs")
     write_file("town/field.csv", "{field}Quay,0,0,,1,\n")
-    press(program, "{"\x1b[D".repeat(3)}\r-2\r", "The crews know Quay by that name")
+    press(program, "{to_names}\r-2\r", "The crews know Quay by that name")
   })
 }
 
@@ -361,8 +362,8 @@ test "each way of saving leaves each of its warnings in sight" with scenarios {
   in_town(() => {
     program = start()
     (edits, warning) = each(
-      ("\x1b[D9\r", "Clashes remain in phase 1."),
-      ("\x7f\r", "1 antenna has no code."),
+      ("{left}9\r", "Clashes remain in phase 1."),
+      ("{backspace}\r", "1 antenna has no code."),
       ("7\r", "field.csv has changed."),
     )
     if warning.starts_with("field.csv") { write_file("town/field.csv", field_with(8)) }
@@ -408,7 +409,7 @@ test "a link that the field has at one end is added at the other" with scenarios
 
 test "a link that the field has at one end is only dropped there" with scenarios {
   in_town(() => {
-    press(start_on(one_sided), "\x1b[C\x1b[C\x7f\rs", "Saved")
+    press(start_on(one_sided), "{right}{right}{backspace}\rs", "Saved")
     expect read_file("town/changes.csv") == "{no_jobs}1,A,drop neighbor,B,\n"
   })
 }
@@ -432,7 +433,7 @@ test "field.csv may be replaced halfway through a list" with scenarios {
 
     press(program, "c", "Change list: 1 job")
     expect screen(program).contains("B: drop neighbor A")
-    press(program, "\x1bs", "Saved, with 1 job")
+    press(program, "{escape}s", "Saved, with 1 job")
     expect read_file("town/changes.csv") == "{no_jobs}2,B,drop neighbor,A,\n"
   })
 }
@@ -465,7 +466,7 @@ test "each save warns of an antenna that someone else put up" with scenarios {
 test "a save on the way out names three removals, and counts the rest" with scenarios {
   in_town(() => {
     program = start_on("A,0,0,1,2,\nB,0,0,2,1,\nC,0,0,3,1,\nD,0,0,4,1,\nE,0,0,5,1,\n")
-    program.type_text("xxxx\x7f\rqs")
+    program.type_text("xxxx{backspace}\rqs")
     expect program.wait_for_exit(5s) == 0
     expect program.terminal_output()
       .trim_end()
@@ -501,12 +502,12 @@ test "renaming fails while field.csv has a mistake" with scenarios {
     write_file("town/field.csv", "{header}A,0,0,x,1,\nN,0,0,2,1,\n")
     press(
       program,
-      "{"\x1b[D".repeat(3)}\x7fM\r",
+      "{to_names}{backspace}M\r",
       "field.csv, line 2: A code is a whole number from 0 to 65535.",
     )
 
     // The panels show the name as typed until the prompt is closed.
-    press(program, "\x1b", "q quit")
+    press(program, escape, "q quit")
     expect shows_row(program, "N 0 0 - 1 -") and not shows_row(program, "M 0 0 - 1 -")
   })
 }
@@ -559,7 +560,7 @@ test "the start and each save warn of a change by others, until it's taken in" w
     expect notice(program) == warning
     press(program, "m", "N: added")
     expect_notice(program, "\r", "Took in 1 change. Clashes remain in phase 1.")
-    press(program, "\x1b[B", "confused by A and N")
+    press(program, down, "confused by A and N")
     press(program, "s", "Saved")
     expect_files(theirs.replace("A,0,0,1", "A,0,0,9"), "1,A,set code,1,9\n")
   })
@@ -633,7 +634,7 @@ test "an antenna that others removed goes, unless I've changed it" with scenario
     program = start_on(pair)
     put_field("A,0,0,1,1,B\n")
     if each(false, true) {
-      expect_notice(program, "\x1b[B5\rm\r", "Kept yours in 1 conflict.")
+      expect_notice(program, "{down}5\rm\r", "Kept yours in 1 conflict.")
       press(program, "s", "Saved")
       expect read_file("town/plan.csv") == "{header}A,0,0,1,1,B\nB,100,0,5,1,A\n"
     } else {
@@ -761,12 +762,12 @@ test "a refused renaming leaves c or a save to say that field.csv changed" with 
     put_field("{trio.replace("A,0,0,1", "A,0,0,7")}N,0,0,,1,\n")
     expect_notice(
       program,
-      "{"\x1b[D".repeat(3)}\x7fM\r",
+      "{to_names}{backspace}M\r",
       "The crews know N by that name, so it has to keep it.",
     )
     expect not screen(program).contains("as typed")
 
-    press(program, "\x1b", "q quit")
+    press(program, escape, "q quit")
     (key, news) = each(
       ("c", "field.csv has changed. Press s to write the list from it."),
       ("s", "Saved, with 0 jobs in changes.csv. field.csv has changed. 1 antenna has no code."),
@@ -875,7 +876,7 @@ test "g leaves a code that clashes or is outside the pool, until it's cleared" w
     expect_notice(program, "g", "Every antenna has a code.")
     expect screen(program).contains("neighbor B has 1 too")
     expect not screen(program).contains("(unsaved)")
-    expect_notice(program, "\x1b[B\x7f\rg", "Coded 1 antenna.")
+    expect_notice(program, "{down}{backspace}\rg", "Coded 1 antenna.")
     press(program, "s", "Saved")
     expect read_file("town/changes.csv") == "{no_jobs}1,B,set code,1,2\n"
   })

@@ -1,15 +1,11 @@
 import ./clashes
 import ./folder { Project, Saved }
+import ./keyboard { backspace, down, end, escape, left, right, to_names, up }
 import ./numbers
 import ./others
 import ./plan { Code, Pool }
 import ./samples { DrawnPlan, Few, Rollout, as_built, build, field_of, header, phases_of }
 import ./sheet
-
-const down = "\x1b[B"
-const right = "\x1b[C"
-const left = "\x1b[D"
-const escape = "\x1b"
 
 // Mill and Dock clash in phase 2, and Dock and Park confuse Hill in phase 3.
 const town = """
@@ -139,16 +135,16 @@ test "a change of phases can end a clash, and free a code" {
 test "a neighbor that's added or dropped changes both rows" {
   var desk = Desk.new()
   expect desk.press("{right}{right}\r Farm\r").contains("Farm 0 5000 3 1-3 Mill")
-  screen = desk.press("\x7fFarm\r")
+  screen = desk.press("{backspace}Farm\r")
   expect screen.contains("Mill 0 0 1 1-2 Farm") and screen.contains("Dock 600 0 1 2-3 Hill")
 }
 
 test "refused text stays to be corrected" {
   var desk = Desk.new()
   expect desk.press("45\r").contains("Code 45 isn't in the pool, 1-4.")
-  screen = desk.press("\x7f\r")
+  screen = desk.press("{backspace}\r")
   expect screen.contains("Mill 0 0 4") and not screen.contains("pool")
-  expect desk.press("{left.repeat(3)}\rs\r").contains("The crews know Mill by that name")
+  expect desk.press("{to_names}\rs\r").contains("The crews know Mill by that name")
 }
 
 test "an edit stays with its cell, whatever is pressed meanwhile" {
@@ -198,7 +194,7 @@ test "Enter takes the code at each place in the list" {
 test "the last free code of a large pool can be seen and taken" {
   pool = List.filled_by(2000, at => Code(63_536 + at))
   var desk = Desk.new("{header}A,0,0,,1,B\nB,0,0,65535,1,\nC,0,900,65000,1,\n", pool: pool)
-  screen = desk.press("f\x1b[F")
+  screen = desk.press("f{end}")
   expect screen.contains("Free codes: 1999 of 2000")
   expect free_codes(screen).last()?.starts_with("65000 900 m C") == true
   expect desk.press("\r").contains("A 0 0 65000 1 B")
@@ -239,7 +235,7 @@ test "a new antenna starts at the selected one's site, with no code or neighbors
   expect desk.press("{down}aHill\r").contains("There's already an antenna called Hill.")
   screen = desk.press("-2\r")
   expect screen.contains("Hill-2 600 0 - 2-3 -") and screen.contains("Clashes of Hill-2")
-  expect desk.press("{left.repeat(3)}\x7fQuay\r").contains("Quay 600 0")
+  expect desk.press("{to_names}{backspace}Quay\r").contains("Quay 600 0")
   expect desk.press("uu").contains("Clashes of Farm")
 }
 
@@ -408,9 +404,8 @@ test "? lists the keys, which don't reach the table meanwhile" {
   expect desk.press(escape).contains("Mill 0 0 1")
 }
 
-const any_key: List<Text> = "{down} \x1b[A {left} {right} \r \r \t \x7f {escape} 1 2 4 Hill f g n [ ] / a x u r c m ? s q".split(
-  ' '
-).map(key => copy key)
+const any_key: List<Text> = [down, up, left, right, "\r", "\r", "\t", backspace, escape]
+  + "1 2 4 Hill f g n [ ] / a x u r c m ? s q".split(' ').map(key => copy key)
 
 test "no keys lose the selection, spoil the counts or get past undo" (
   choices: List<u8>,
@@ -453,7 +448,7 @@ test "a long list of clashes scrolls, and starts at its top for the next antenna
     "{header}Hub,0,0,1,1,{others.join(" ")}\n{others.map(name => "{name},0,0,1,1,\n").join("")}"
   )
   expect not desk.press("").contains("confused by N7 and N8")
-  expect desk.press("\t\x1b[F").contains("confused by N7 and N8")
+  expect desk.press("\t{end}").contains("confused by N7 and N8")
   expect desk.press("n").contains("neighbor Hub has 1 too")
 }
 
@@ -510,7 +505,7 @@ test "m shows each new link of an antenna that I removed, even to a new or remov
 test "a long list of others' changes scrolls, and Esc changes nothing" {
   var desk = Desk.new(header)
   desk.set_field(List.filled_by(60, at => "N{at},0,0,1,1,\n").join(""))
-  expect not desk.press("m").contains("N59") and desk.press("\x1b[F").contains("N59: added")
+  expect not desk.press("m").contains("N59") and desk.press(end).contains("N59: added")
   expect desk.press(escape).contains("There are no antennas yet") and desk.app.is_saved()
   expect desk.press("m\r").contains("Took in 60 changes.") and desk.app.prompt is none
 }
@@ -535,18 +530,16 @@ test "undo and redo take the base along" {
   expect desk.press("sur4\rm").contains("field.csv has no changes by others.")
 }
 
-const to_names = left.repeat(3)
-
 // `keys` leave the move's message on the screen, and `then` goes back to the table.
-table Move     | keys: Text               | then: Str {
-  list_jobs    | "c"                      | escape
-  list_others  | "m"                      | escape
-  take_in      | "m"                      | "\r{escape}"
-  save         | "s"                      | ""
-  rename       | "aN\r{to_names}\x7fM\r"  | "x"
-  rename_known | "/A\r{to_names}\x7fM\r"  | escape
-  rename_badly | "aN\r{to_names}\x7fM,\r" | "{escape}x"
-  search       | "/A\r"                   | ""
+table Move     | keys: Text                      | then: Str {
+  list_jobs    | "c"                             | escape
+  list_others  | "m"                             | escape
+  take_in      | "m"                             | "\r{escape}"
+  save         | "s"                             | ""
+  rename       | "aN\r{to_names}{backspace}M\r"  | "x"
+  rename_known | "/A\r{to_names}{backspace}M\r"  | escape
+  rename_badly | "aN\r{to_names}{backspace}M,\r" | "{escape}x"
+  search       | "/A\r"                          | ""
 }
 
 test "each change of field.csv is told once, by the first move that can, with no wrong advice" (
@@ -587,7 +580,7 @@ test "g does nothing in a prompt or a box" {
 
 test "Enter takes the highlighted code after g has shortened the open list" {
   var desk = Desk.new("{header}A,0,0,1,1,B\nB,0,0,,1,\n")
-  _ = desk.press("f\x1b[Fg")
+  _ = desk.press("f{end}g")
   expect desk.highlighted().ends_with("4   unused")
   expect desk.press("\r").contains("A now has code 4.")
 }
