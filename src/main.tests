@@ -1,42 +1,25 @@
 // These tests run the real main on a simulated machine.
 import sim
 import tasks
-import extra/tui
 import server/scenarios {
   CommandResult, HostProcess, becomes_true, read_file, run_command, start_command, write_file,
 }
 import ./keyboard { backspace, ctrl_c, down, escape, left, right, to_names }
 import ./samples { header, pair }
-
-const field = "{header}Mill,0,0,1,1,Dock\nDock,600,0,1,1,Mill\n"
+import ./scenes/steps {
+  expect_jobs, expect_notice, expect_plan, file_operations, notice, press, put_field, put_plan,
+  quit, screen, shows_row, start, start_on, town, town_with,
+}
 
 fn in_town(scene: fn()) {
-  scenarios.run(main, autostart: false, files: [("town/field.csv", field)], scene)
-}
-
-fn screen(program: HostProcess) -> Text {
-  var pane = tui.Pane.new(80, 24, 0)
-  _ = pane.push(program.terminal_output().bytes)
-  pane.frame(0).text()
-}
-
-// Types the keys, and waits for the screen to show the text.
-fn press(program: HostProcess, keys: Str, expected: Str) {
-  program.type_text(keys)
-  expect becomes_true(5s, () => screen(program).contains(expected))
-}
-
-fn start() -> HostProcess {
-  program = start_command("town", has_terminal: true)
-  press(program, "", "Dock")
-  program
+  scenarios.run(main, autostart: false, files: [("town/field.csv", town)], scene)
 }
 
 test "it shows the folder's table until q" with scenarios {
   in_town(() => {
     program = start()
-    program.type_text("uq")  // The warning that there's nothing to undo doesn't stay behind.
-    expect program.wait_for_exit(5s) == 0 and screen(program).is_blank()
+    quit(program, "uq")  // The warning that there's nothing to undo doesn't stay behind.
+    expect screen(program).is_blank()
   })
 }
 
@@ -56,20 +39,18 @@ test "the change list lasts from one sitting to the next" with scenarios {
   in_town(() => {
     first = start()
     press(first, "7\rq", "Save before quitting?")
-    first.type_text("s")
-    expect first.wait_for_exit(5s) == 0
+    quit(first, "s")
     press(start(), "n8\rs", "Saved, with 1 job in changes.csv.")
-    expect read_file("town/changes.csv")
-      == "before_phase,antenna,action,from,to\n1,Mill,set code,1,8\n"
-    expect read_file("town/field.csv") == field
+    expect_jobs("1,Mill,set code,1,8\n")
+    expect read_file("town/field.csv") == town
   })
 }
 
 test "discarded work leaves no trace" with scenarios {
   in_town(() => {
     program = start()
-    program.type_text("7\rqd")
-    expect program.wait_for_exit(5s) == 0 and read_file("town/plan.csv") is none
+    quit(program, "7\rqd")
+    expect read_file("town/plan.csv") is none
   })
 }
 
@@ -83,25 +64,23 @@ test "a save that fails says so, doesn't quit, and can be tried again" with scen
   })
 }
 
-fn field_with(code: Int) -> Text { field.replace("Mill,0,0,1", "Mill,0,0,{code}") }
-
 test "after half a save, undoing the edit leaves work to be saved" with scenarios {
   in_town(() => {
     program = start()
     scenarios.main_host().edit_disk(disk => disk.denied = ["town/changes.csv"])
     press(program, "7\rs", "Not saved")
-    expect read_file("town/plan.csv") == field_with(7)
+    expect read_file("town/plan.csv") == town_with(7)
     press(program, "uq", "Save before quitting?")
 
     scenarios.main_host().edit_disk(disk => disk.denied = [])
-    program.type_text("s")
-    expect program.wait_for_exit(5s) == 0 and read_file("town/plan.csv") == field
+    quit(program, "s")
+    expect read_file("town/plan.csv") == town
   })
 }
 
 test "a change list that doesn't match is pointed out, and s writes it" with scenarios {
   in_town(() => {
-    write_file("town/plan.csv", field_with(7))
+    write_file("town/plan.csv", town_with(7))
     program = start()
     press(program, "", "changes.csv doesn't match the plan.")
     press(program, "s", "Saved, with 1 job")
@@ -122,7 +101,7 @@ test "someone else's save stays, however often I try to save" with scenarios {
   in_town(() => {
     program = start()
     if each(false, true) { press(program, "6\rs", "Saved") }
-    write_file("town/plan.csv", field_with(8))
+    write_file("town/plan.csv", town_with(8))
     write_file("town/changes.csv", "their list")
 
     scenarios.main_host().edit_disk(disk => disk.denied = ["town/unsaved-1.csv"])
@@ -131,9 +110,9 @@ test "someone else's save stays, however often I try to save" with scenarios {
     scenarios.main_host().edit_disk(disk => disk.denied = [])
     press(program, "s", "Yours is in unsaved-1.csv.")
     press(program, "qs", "Yours is in unsaved-2.csv.")
-    expect read_file("town/plan.csv") == field_with(8)
+    expect read_file("town/plan.csv") == town_with(8)
     expect read_file("town/changes.csv") == "their list"
-    expect read_file("town/unsaved-2.csv") == field_with(7)
+    expect read_file("town/unsaved-2.csv") == town_with(7)
   })
 }
 
@@ -148,8 +127,8 @@ test "Ctrl-C and signals set unsaved work aside, and the next sitting says so" w
     press(second, "8\r", "(unsaved)")
     second.signal(each(:term, :hup))
     expect second.wait_for_exit(10s) is not none
-    expect read_file("town/unsaved-1.csv") == field_with(7)
-    expect read_file("town/unsaved-2.csv") == field_with(8)
+    expect read_file("town/unsaved-1.csv") == town_with(7)
+    expect read_file("town/unsaved-2.csv") == town_with(8)
     expect read_file("town/plan.csv") is none
   })
 }
@@ -213,7 +192,7 @@ fn expect_work_kept(doing: Doing, stop: Stop, further: [Stop]) {
   if operation == operations { expect held_up is none }
 
   // The edit is either saved or set aside, once.
-  expect (read_file("town/unsaved-1.csv") else read_file("town/plan.csv")) == field_with(7)
+  expect (read_file("town/unsaved-1.csv") else read_file("town/plan.csv")) == town_with(7)
   expect read_file("town/unsaved-2.csv") is none
 }
 
@@ -255,15 +234,15 @@ test "of two planners who save at once, one wins and the other's work is set asi
     second.type_text("8\rs")
     expect becomes_true(5s, () => read_file("town/unsaved-1.csv") is not none)
 
-    (kept, lost, loser) = if read_file("town/plan.csv") == field_with(7) {
+    (kept, lost, loser) = if read_file("town/plan.csv") == town_with(7) {
       (7, 8, second)
     } else {
       (8, 7, first)
     }
 
     press(loser, "", "someone else changed plan.csv. Yours is in unsaved-1.csv.")
-    expect read_file("town/plan.csv") == field_with(kept)
-    expect read_file("town/unsaved-1.csv") == field_with(lost)
+    expect read_file("town/plan.csv") == town_with(kept)
+    expect read_file("town/unsaved-1.csv") == town_with(lost)
     expect becomes_true(
       5s,
       () => read_file("town/changes.csv")?.ends_with("set code,1,{kept}\n") == true,
@@ -271,22 +250,20 @@ test "of two planners who save at once, one wins and the other's work is set asi
   })
 }
 
-const no_jobs = "before_phase,antenna,action,from,to\n"
-
 test "a save starts the list from a field.csv that was replaced meanwhile" with scenarios {
   in_town(() => {
     program = start()
     press(program, "7\rs", "Saved, with 1 job")
-    write_file("town/field.csv", field_with(7))  // The crews have done that job.
+    write_file("town/field.csv", town_with(7))  // The crews have done that job.
     press(program, "us", "Saved, with 1 job in changes.csv. field.csv has changed.")
-    expect read_file("town/changes.csv") == "{no_jobs}1,Mill,set code,7,1\n"
+    expect_jobs("1,Mill,set code,7,1\n")
   })
 }
 
 test "c starts the list from a field.csv that was replaced meanwhile" with scenarios {
   in_town(() => {
     program = start()
-    write_file("town/field.csv", field_with(7))
+    write_file("town/field.csv", town_with(7))
     press(program, "c", "Mill: set code 7 → 1")
     expect screen(program).contains("field.csv has changed.")
   })
@@ -296,7 +273,7 @@ test "an antenna that the crews have installed meanwhile keeps its name" with sc
   in_town(() => {
     program = start()
     press(program, "aQuay\rs", "Saved, with 3 jobs")
-    write_file("town/field.csv", "{field}Quay,0,0,,1,\n")
+    write_file("town/field.csv", "{town}Quay,0,0,,1,\n")
     press(program, "{to_names}\r-2\r", "The crews know Quay by that name")
   })
 }
@@ -304,13 +281,13 @@ test "an antenna that the crews have installed meanwhile keeps its name" with sc
 test "a mistake that reaches field.csv holds back the list, but not the plan" with scenarios {
   in_town(() => {
     program = start()
-    write_file("town/field.csv", "{field}Quay,0,0")
+    write_file("town/field.csv", "{town}Quay,0,0")
     press(program, "7\rc", "field.csv, line 4:")
     expect not screen(program).contains("Change list")
     press(program, "s", "Not saved: field.csv, line 4:")
-    expect read_file("town/plan.csv") == field_with(7) and read_file("town/changes.csv") is none
+    expect read_file("town/plan.csv") == town_with(7) and read_file("town/changes.csv") is none
 
-    write_file("town/field.csv", field)
+    write_file("town/field.csv", town)
     press(program, "s", "Saved, with 1 job")
   })
 }
@@ -324,13 +301,10 @@ fn has_saved(program: HostProcess) -> Bool {
   program.terminal_output().contains("Saved,")
 }
 
-// More than a save makes.
-const file_operations = 75
-
 test "however two saves overlap, the list is that of the plan that stays" with scenarios {
   set_time_limit(120s)
   in_town(() => {
-    if each(false, true) { write_file("town/plan.csv", field) }
+    if each(false, true) { write_file("town/plan.csv", town) }
     slow = start()
     (slow_code, quick_code) = (each(1, 7), each(1, 8))  // 1 is no edit.
     operation = each(1..=file_operations)
@@ -351,10 +325,9 @@ test "however two saves overlap, the list is that of the plan that stays" with s
     if operation == file_operations { expect quick_saved is none }
     expect slow_saved or quick_saved == true
     code = [slow_code, quick_code].first_where(
-      code => read_file("town/plan.csv") == field_with(code)
+      code => read_file("town/plan.csv") == town_with(code)
     ) else panic("plan.csv is neither planner's")
-    expect read_file("town/changes.csv")
-      == if code == 1 { no_jobs } else { "{no_jobs}1,Mill,set code,1,{code}\n" }
+    expect_jobs(if code == 1 { "" } else { "1,Mill,set code,1,{code}\n" })
   })
 }
 
@@ -366,7 +339,7 @@ test "each way of saving leaves each of its warnings in sight" with scenarios {
       ("{backspace}\r", "1 antenna has no code."),
       ("7\r", "field.csv has changed."),
     )
-    if warning.starts_with("field.csv") { write_file("town/field.csv", field_with(8)) }
+    if warning.starts_with("field.csv") { write_file("town/field.csv", town_with(8)) }
 
     is_quitting = each(false, true)
     program.type_text(if is_quitting { "{edits}qs" } else { "{edits}s" })
@@ -382,19 +355,6 @@ test "it saves however the folder's name is written" with scenarios {
   })
 }
 
-// Starts the program on a field.csv with these rows.
-fn start_on(rows: Str) -> HostProcess {
-  write_file("town/field.csv", "{header}{rows}")
-  program = start_command("town", has_terminal: true)
-  press(program, "", "Clashes of")
-  program
-}
-
-// Whether a row of the screen's table has just these cells.
-fn shows_row(program: HostProcess, cells: Str) -> Bool {
-  screen(program).lines().any(line => line.replace("│", "").words().list().join(" ") == cells)
-}
-
 const one_sided = "A,0,0,1,1 2,B\nB,100,0,2,2,\n"
 
 test "a link that the field has at one end is added at the other" with scenarios {
@@ -402,15 +362,15 @@ test "a link that the field has at one end is added at the other" with scenarios
     program = start_on(one_sided)
     expect shows_row(program, "A 0 0 1 1-2 B") and shows_row(program, "B 100 0 2 2 A")
     press(program, "s", "Saved")
-    expect read_file("town/plan.csv") == "{header}A,0,0,1,1 2,B\nB,100,0,2,2,A\n"
-    expect read_file("town/changes.csv") == "{no_jobs}2,B,add neighbor,,A\n"
+    expect_plan("A,0,0,1,1 2,B\nB,100,0,2,2,A\n")
+    expect_jobs("2,B,add neighbor,,A\n")
   })
 }
 
 test "a link that the field has at one end is only dropped there" with scenarios {
   in_town(() => {
     press(start_on(one_sided), "{right}{right}{backspace}\rs", "Saved")
-    expect read_file("town/changes.csv") == "{no_jobs}1,A,drop neighbor,B,\n"
+    expect_jobs("1,A,drop neighbor,B,\n")
   })
 }
 
@@ -421,26 +381,25 @@ test "field.csv may be replaced halfway through a list" with scenarios {
   in_town(() => {
     var program = start_on("A,0,0,1,1 2,B\nB,100,0,2,2,A\n")
     press(program, "xs", "Saved, with 2 jobs")
-    expect read_file("town/changes.csv") == "{no_jobs}1,A,remove,E 0 N 0,\n2,B,drop neighbor,A,\n"
+    expect_jobs("1,A,remove,E 0 N 0,\n2,B,drop neighbor,A,\n")
 
     if each(true, false) {
-      program.type_text("q")
-      expect program.wait_for_exit(5s) == 0
+      quit(program)
       program = start_on(halfway)
     } else {
-      write_file("town/field.csv", "{header}{halfway}")
+      put_field(halfway)
     }
 
     press(program, "c", "Change list: 1 job")
     expect screen(program).contains("B: drop neighbor A")
     press(program, "{escape}s", "Saved, with 1 job")
-    expect read_file("town/changes.csv") == "{no_jobs}2,B,drop neighbor,A,\n"
+    expect_jobs("2,B,drop neighbor,A,\n")
   })
 }
 
 test "a plan can't start from a field.csv that names a missing antenna" with scenarios {
   in_town(() => {
-    write_file("town/field.csv", "{header}{halfway}")
+    put_field(halfway)
     expect run_command("town") == CommandResult {
       exit_code: 1,
       stderr: "codeplan: field.csv, line 2: There's no antenna called A.\n",
@@ -453,7 +412,7 @@ fn unwrapped(program: HostProcess) -> Text { screen(program).words().list().join
 
 test "each save warns of an antenna that someone else put up" with scenarios {
   in_town(() => {
-    write_file("town/plan.csv", "{header}A,0,0,1,1,\n")
+    put_plan("A,0,0,1,1,\n")
     program = start_on("A,0,0,1,1,N\nN,50,50,7,1,A\n")
     for _ in 0..2 {
       press(program, "u", "nothing to undo")  // This replaces the last notice.
@@ -466,8 +425,7 @@ test "each save warns of an antenna that someone else put up" with scenarios {
 test "a save on the way out names three removals, and counts the rest" with scenarios {
   in_town(() => {
     program = start_on("A,0,0,1,2,\nB,0,0,2,1,\nC,0,0,3,1,\nD,0,0,4,1,\nE,0,0,5,1,\n")
-    program.type_text("xxxx{backspace}\rqs")
-    expect program.wait_for_exit(5s) == 0
+    quit(program, "xxxx{backspace}\rqs")
     expect program.terminal_output()
       .trim_end()
       .ends_with(
@@ -487,7 +445,7 @@ test "removals come after a change of field.csv, and before the other warnings" 
       (5, "6 changes", " The list removes 5 antennas: N0, N1, N2 and 2 more."),
     )
     others = List.filled_by(count, at => "N{at},0,0,,1,\n").join("")
-    write_file("town/field.csv", "{field_with(7)}{others}")
+    write_file("town/field.csv", "{town_with(7)}{others}")
     press(program, "aQuay\rs", "Saved")
     expect unwrapped(program).contains(
       "changes.csv. field.csv has changed. field.csv has {changes} by others. Press m.{removals} Clashes remain in phase 1. 1 antenna has no code."
@@ -499,7 +457,7 @@ test "renaming fails while field.csv has a mistake" with scenarios {
   in_town(() => {
     program = start_on("A,0,0,1,1,\n")
     press(program, "aN\r", "Clashes of N")
-    write_file("town/field.csv", "{header}A,0,0,x,1,\nN,0,0,2,1,\n")
+    put_field("A,0,0,x,1,\nN,0,0,2,1,\n")
     press(
       program,
       "{to_names}{backspace}M\r",
@@ -510,31 +468,6 @@ test "renaming fails while field.csv has a mistake" with scenarios {
     press(program, escape, "q quit")
     expect shows_row(program, "N 0 0 - 1 -") and not shows_row(program, "M 0 0 - 1 -")
   })
-}
-
-fn quit(program: HostProcess) {
-  program.type_text("q")
-  expect program.wait_for_exit(5s) == 0
-}
-
-// What the line above the keys says, however it wraps.
-fn notice(program: HostProcess) -> Text {
-  below_panels = screen(program).trim().split_text("╯").list().last() else ""
-  below_panels.cut_last('\n').0.words().list().join(" ")
-}
-
-// Types the keys, and waits for just this notice.
-fn expect_notice(program: HostProcess, keys: Str, expected: Str) {
-  program.type_text(keys)
-  _ = becomes_true(5s, () => notice(program) == expected)
-  expect notice(program) == expected
-}
-
-fn put_field(rows: Str) { write_file("town/field.csv", "{header}{rows}") }
-
-fn expect_files(plan_rows: Str, jobs: Str) {
-  expect read_file("town/plan.csv") == "{header}{plan_rows}"
-  expect read_file("town/changes.csv") == "{no_jobs}{jobs}"
 }
 
 const stale = "changes.csv doesn't match the plan. Press s to write it."
@@ -562,7 +495,8 @@ test "the start and each save warn of a change by others, until it's taken in" w
     expect_notice(program, "\r", "Took in 1 change. Clashes remain in phase 1.")
     press(program, down, "confused by A and N")
     press(program, "s", "Saved")
-    expect_files(theirs.replace("A,0,0,1", "A,0,0,9"), "1,A,set code,1,9\n")
+    expect_plan(theirs.replace("A,0,0,1", "A,0,0,9"))
+    expect_jobs("1,A,set code,1,9\n")
   })
 }
 
@@ -584,7 +518,7 @@ test "a job that the crews have done is in the base from the next start or save"
     // Undoing an ordinary edit leaves the base alone.
     keys = if is_restarted { "1\r" } else { each("1\r", "u") }
     expect_notice(program, "{keys}s", "Saved, with 1 job in changes.csv.")
-    expect read_file("town/changes.csv") == "{no_jobs}1,A,set code,9,1\n"
+    expect_jobs("1,A,set code,9,1\n")
     quit(program)
     expect notice(start_on(done)) == ""
   })
@@ -596,7 +530,7 @@ test "an edit of plan.csv by hand is mine, and a new column in field.csv is noth
     first = start_on(pair)
     press(first, "s", "Saved")
     quit(first)
-    write_file("town/plan.csv", "{header}A,0,0,9,1,\n")
+    put_plan("A,0,0,9,1,\n")
     second = start_on(pair)
     expect notice(second) == stale
     write_file("town/field.csv", "{header}{pair}".replace("\n", ",mast\n"))
@@ -619,12 +553,13 @@ test "others' values are taken in, mine wins a conflict, and u undoes it all" wi
       == true
     expect_notice(program, "\r", "Took in 3 changes. Kept yours in 1 conflict.")
     expect_notice(program, "s", "Saved, with 1 job in changes.csv.")
-    expect_files("A,50,0,9,1,B\nB,100,0,600,1 2,A\n", "1,A,set code,4,9\n")
+    expect_plan("A,50,0,9,1,B\nB,100,0,600,1 2,A\n")
+    expect_jobs("1,A,set code,4,9\n")
     expect notice(start_on(theirs)) == ""
 
     warning = "field.csv has 4 changes by others. Press m."
     expect_notice(program, "us", "Saved, with 4 jobs in changes.csv. {warning}")
-    expect read_file("town/plan.csv") == "{header}A,0,0,9,1,B\nB,100,0,2,1,A\n"
+    expect_plan("A,0,0,9,1,B\nB,100,0,2,1,A\n")
     expect notice(start_on(theirs)) == warning
   })
 }
@@ -636,11 +571,12 @@ test "an antenna that others removed goes, unless I've changed it" with scenario
     if each(false, true) {
       expect_notice(program, "{down}5\rm\r", "Kept yours in 1 conflict.")
       press(program, "s", "Saved")
-      expect read_file("town/plan.csv") == "{header}A,0,0,1,1,B\nB,100,0,5,1,A\n"
+      expect_plan("A,0,0,1,1,B\nB,100,0,5,1,A\n")
     } else {
       expect_notice(program, "m\r", "Took in 1 change.")
       press(program, "s", "Saved")
-      expect_files("A,0,0,1,1,\n", "1,A,drop neighbor,B,\n")
+      expect_plan("A,0,0,1,1,\n")
+      expect_jobs("1,A,drop neighbor,B,\n")
     }
   })
 }
@@ -681,7 +617,8 @@ test "undoing a removal doesn't drop others' link without a warning" with scenar
     expect_notice(program, "us", "{two_jobs} {one_change}")
     expect_notice(program, "m\r", "Took in 1 change. Clashes remain in phase 1.")
     press(program, "s", "Saved")
-    expect_files(linked_trio, "")
+    expect_plan(linked_trio)
+    expect_jobs("")
   })
 }
 
@@ -715,13 +652,14 @@ test "a link that others listed at one end is taken in at both" with scenarios {
     put_field("A,0,0,1,1,\nB,100,0,2,1,C\nC,200,0,3,1,\n")
     expect_notice(program, "m\r", "Took in 2 changes.")
     press(program, "s", "Saved")
-    expect_files("A,0,0,1,1,\nB,100,0,2,1,C\nC,200,0,3,1,B\n", "1,C,add neighbor,,B\n")
+    expect_plan("A,0,0,1,1,\nB,100,0,2,1,C\nC,200,0,3,1,B\n")
+    expect_jobs("1,C,add neighbor,,B\n")
   })
 }
 
 test "where no base is kept, it's field.csv as it is at the start" with scenarios {
   in_town(() => {
-    write_file("town/plan.csv", "{header}A,0,0,1,1-8,\n")
+    put_plan("A,0,0,1,1-8,\n")
     expect_notice(start_on("A,0,0,2,1-8,\nN,50,50,7,1,\n"), "m", no_changes)
   })
 }
@@ -734,7 +672,8 @@ test "Enter takes in the field.csv that was shown, and not a later one" with sce
     put_field("A,0,0,4,1,B\nB,100,0,5,1,A\n")
     expect_notice(program, "\r", "Took in 1 change.")
     press(program, "s", "field.csv has changed. field.csv has 1 change")
-    expect_files("A,0,0,4,1,B\nB,100,0,2,1,A\n", "1,B,set code,5,2\n")
+    expect_plan("A,0,0,4,1,B\nB,100,0,2,1,A\n")
+    expect_jobs("1,B,set code,5,2\n")
   })
 }
 
@@ -826,7 +765,7 @@ test "g gives the best free code, and leaves the selection" with scenarios {
     expect_notice(program, "g", "Coded 1 antenna.")
     expect screen(program).contains("Clashes of A")
     press(program, "s", "Saved")
-    expect read_file("town/changes.csv") == "{no_jobs}1,N,set code,none,{code}\n"
+    expect_jobs("1,N,set code,none,{code}\n")
   })
 }
 
@@ -878,7 +817,7 @@ test "g leaves a code that clashes or is outside the pool, until it's cleared" w
     expect not screen(program).contains("(unsaved)")
     expect_notice(program, "{down}{backspace}\rg", "Coded 1 antenna.")
     press(program, "s", "Saved")
-    expect read_file("town/changes.csv") == "{no_jobs}1,B,set code,1,2\n"
+    expect_jobs("1,B,set code,1,2\n")
   })
 }
 
