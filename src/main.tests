@@ -8,7 +8,7 @@ import ./keyboard { backspace, ctrl_c, down, escape, left, right, to_names }
 import ./samples { header, pair }
 import ./scenes/steps {
   expect_jobs, expect_notice, expect_plan, file_operations, notice, press, put_field, put_plan,
-  quit, screen, shows_row, start, start_on, town, town_with,
+  quit, screen, shows_row, start, start_on, town, town_with, try_to_save,
 }
 
 fn in_town(scene: fn()) {
@@ -84,7 +84,7 @@ test "a change list that doesn't match is pointed out, and s writes it" with sce
     program = start()
     press(program, "", "changes.csv doesn't match the plan.")
     press(program, "s", "Saved, with 1 job")
-    expect not screen(start()).contains("doesn't match")
+    expect notice(start()) == ""
   })
 }
 
@@ -106,7 +106,7 @@ test "someone else's save stays, however often I try to save" with scenarios {
 
     scenarios.main_host().edit_disk(disk => disk.denied = ["town/unsaved-1.csv"])
     press(program, "7\rs", "Not saved")
-    expect not screen(program).contains("Yours is in")
+    expect not notice(program).contains("Yours is in")
     scenarios.main_host().edit_disk(disk => disk.denied = [])
     press(program, "s", "Yours is in unsaved-1.csv.")
     press(program, "qs", "Yours is in unsaved-2.csv.")
@@ -265,7 +265,7 @@ test "c starts the list from a field.csv that was replaced meanwhile" with scena
     program = start()
     write_file("town/field.csv", town_with(7))
     press(program, "c", "Mill: set code 7 → 1")
-    expect screen(program).contains("field.csv has changed.")
+    expect notice(program) == "field.csv has changed. Press s to write the list from it."
   })
 }
 
@@ -292,15 +292,6 @@ test "a mistake that reaches field.csv holds back the list, but not the plan" wi
   })
 }
 
-// Waits for the first save to end, and returns whether it worked. This is quicker than `screen`.
-fn has_saved(program: HostProcess) -> Bool {
-  expect becomes_true(
-    1m,
-    () => ["Saved,", "saved:"].any(word => program.terminal_output().contains(word)),
-  )
-  program.terminal_output().contains("Saved,")
-}
-
 test "however two saves overlap, the list is that of the plan that stays" with scenarios {
   set_time_limit(120s)
   in_town(() => {
@@ -311,15 +302,8 @@ test "however two saves overlap, the list is that of the plan that stays" with s
     (slow_saved, quick_saved) = sim.pause_at_file_operation(
       operation,
       3s,
-      () => {
-        slow.type_text("{slow_code}\rs")
-        has_saved(slow)
-      },
-      _ => {
-        quick = start()
-        quick.type_text("{quick_code}\rs")
-        has_saved(quick)
-      },
+      () => try_to_save(slow, "{slow_code}\r"),
+      _ => try_to_save(start(), "{quick_code}\r"),
     )
 
     if operation == file_operations { expect quick_saved is none }
@@ -407,17 +391,17 @@ test "a plan can't start from a field.csv that names a missing antenna" with sce
   })
 }
 
-// The screen's text as one line, since a long notice wraps.
-fn unwrapped(program: HostProcess) -> Text { screen(program).words().list().join(" ") }
-
 test "each save warns of an antenna that someone else put up" with scenarios {
   in_town(() => {
     put_plan("A,0,0,1,1,\n")
     program = start_on("A,0,0,1,1,N\nN,50,50,7,1,A\n")
     for _ in 0..2 {
       press(program, "u", "nothing to undo")  // This replaces the last notice.
-      press(program, "s", "Saved")
-      expect shows_row(program, "Saved, with 2 jobs in changes.csv. The list removes 1 antenna: N.")
+      expect_notice(
+        program,
+        "s",
+        "Saved, with 2 jobs in changes.csv. The list removes 1 antenna: N.",
+      )
     }
   })
 }
@@ -447,7 +431,7 @@ test "removals come after a change of field.csv, and before the other warnings" 
     others = List.filled_by(count, at => "N{at},0,0,,1,\n").join("")
     write_file("town/field.csv", "{town_with(7)}{others}")
     press(program, "aQuay\rs", "Saved")
-    expect unwrapped(program).contains(
+    expect notice(program).ends_with(
       "changes.csv. field.csv has changed. field.csv has {changes} by others. Press m.{removals} Clashes remain in phase 1. 1 antenna has no code."
     )
   })
@@ -711,8 +695,7 @@ test "a refused renaming leaves c or a save to say that field.csv changed" with 
       ("c", "field.csv has changed. Press s to write the list from it."),
       ("s", "Saved, with 0 jobs in changes.csv. field.csv has changed. 1 antenna has no code."),
     )
-    program.type_text(key)
-    expect becomes_true(5s, () => screen(program).lines().any(line => line.trim() == news))
+    expect_notice(program, key, news)
   })
 }
 
@@ -721,15 +704,9 @@ test "under m's box, it just says that field.csv has changed" with scenarios {
     program = start_on(trio)
     put_field(trio.replace("A,0,0,1", "A,0,0,9"))
     press(program, "m", "A: code 1 → 9")
-    expect shows_row(program, "field.csv has changed.")
+    expect notice(program) == "field.csv has changed."
     expect_notice(program, "\r", "Took in 1 change.")
   })
-}
-
-// `has_saved` can miss a notice that's drawn over an earlier one.
-fn try_to_save(program: HostProcess, edits: Str) {
-  program.type_text("{edits}s")
-  expect becomes_true(1m, () => ["Saved,", "Not saved"].any(word => screen(program).contains(word)))
 }
 
 test "whoever wins when two saves overlap, others' changes are taken in or warned of"
@@ -744,7 +721,7 @@ test "whoever wins when two saves overlap, others' changes are taken in or warne
     _ = sim.pause_at_file_operation(
       each(1..=file_operations),
       3s,
-      () => try_to_save(slow, ""),
+      () => try_to_save(slow),
       _ => try_to_save(start(), "8\r"),
     )
 

@@ -49,8 +49,10 @@ pub fn quit(program: HostProcess, keys: Str = "q") {
 
 // The screen.
 
+const screen_rows = 24
+
 pub fn screen(program: HostProcess) -> Text {
-  var pane = tui.Pane.new(80, 24, 0)
+  var pane = tui.Pane.new(80, screen_rows, 0)
   _ = pane.push(program.terminal_output().bytes)
   pane.frame(0).text()
 }
@@ -66,10 +68,11 @@ pub fn shows_row(program: HostProcess, cells: Str) -> Bool {
   screen(program).lines().any(line => line.replace("│", "").words().list().join(" ") == cells)
 }
 
-// What the line above the keys says, however it wraps.
+// The message between the panels and the line of keys, however it wraps, and even under a box.
 pub fn notice(program: HostProcess) -> Text {
-  below_panels = screen(program).trim().split_text("╯").list().last() else ""
-  below_panels.cut_last('\n').0.words().list().join(" ")
+  above_keys = screen(program).lines().first_items(screen_rows - 1).join("\n")
+  below_panels = above_keys.split_text("╯").list().last() else ""
+  below_panels.words().list().join(" ")
 }
 
 // Types the keys, and waits for just this notice.
@@ -77,4 +80,19 @@ pub fn expect_notice(program: HostProcess, keys: Str, expected: Str) {
   program.type_text(keys)
   _ = becomes_true(5s, () => notice(program) == expected)
   expect notice(program) == expected
+}
+
+// Types the edits and s, waits for the save to end, and returns whether it worked. The notice
+// that's showing mustn't be an earlier save's.
+pub fn try_to_save(program: HostProcess, edits: Str = "") -> Bool {
+  program.type_text("{edits}s")
+  var message = "", output_size = 0
+  expect becomes_true(1m, () => {
+    // Drawing the screen is slow, so that's only done when there's more output.
+    size = program.terminal_output().size
+    if size > output_size { (message, output_size) = (notice(program), size) }
+    message.starts_with("Saved,") or message.starts_with("Not saved:")
+  })
+
+  message.starts_with("Saved,")
 }
