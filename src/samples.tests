@@ -17,6 +17,9 @@ pub fn as_built(plan: Plan) -> Field { sheet.read_field(sheet.write(plan)) }
 // Two neighbors that don't clash.
 pub const pair = "A,0,0,1,1,B\nB,100,0,2,1,A\n"
 
+// The same, and a third that has A's code but no link.
+pub const trio = "{pair}C,900,0,1,1,\n"
+
 // The antennas are called A, B, C and so on, and stand 1 km apart in a line.
 pub fn line_of(antennas: [(Code?, Phases)], links: [(Row, Row)]) -> Plan {
   var plan = Plan.new()

@@ -49,6 +49,10 @@ pub fn quit(program: HostProcess, keys: Str = "q") {
 
 // The screen.
 
+pub const stale = "changes.csv doesn't match the plan. Press s to write it."
+pub const no_changes = "field.csv has no changes by others."
+pub const one_change = "field.csv has 1 change by others. Press m."
+
 const screen_rows = 24
 
 pub fn screen(program: HostProcess) -> Text {
