@@ -348,6 +348,15 @@ test "/ finds an antenna by its name, or by a part of it" {
   expect desk.press("/zoo\r").contains("No antenna's name contains zoo.")
 }
 
+test "a search prefers the name that's just what was typed, and takes SS for ß" {
+  names = ["Hill", "Mill-10", "Mill-1", "Straße-1"]
+  var desk = Desk.new(header + names.map(name => "{name},0,0,1,1,\n").join(""))
+  for (typed, row) in [("Mill-1", 2), ("mill-1", 1), ("mill-1", 2), ("STRASSE", 3)] {
+    _ = desk.press("/{typed}\r")
+    expect desk.app.row == row
+  }
+}
+
 test "a search takes Σ, σ and ς for one letter, and I, i, İ and ı too, but minds other accents" {
   names = ["ΑΘΗΝΑ", "ΘΕΣΣΑΛΟΝΙΚΗ-1", "ΚΟΣΜΟΣ-1", "İzmir-1", "Diyarbakır-1"]
   var desk = Desk.new(header + names.map(name => "{name},0,0,1,1,\n").join(""))

@@ -3,9 +3,10 @@ import sim
 import server/scenarios { becomes_true, read_file, start_command, write_file }
 import ../keyboard { backspace, left }
 import ../main { in_town }
+import ../samples { pair }
 import ./steps {
-  expect_jobs, expect_notice, file_operations, notice, press, put_field, put_plan, quit, screen,
-  start, start_on, town, town_with, try_to_save,
+  expect_jobs, expect_notice, expect_plan, file_operations, notice, one_change, press, put_field,
+  put_plan, quit, screen, start, start_on, town, town_with, try_to_save,
 }
 
 test "discarded work leaves no trace" with scenarios {
@@ -128,6 +129,18 @@ test "a mistake that reaches field.csv holds back the list, but not the plan" wi
   })
 }
 
+test "discarding after half a save leaves the plan that it wrote" with scenarios {
+  in_town(() => {
+    program = start_on(pair)
+    put_field("{pair}C,0,0\n")
+    press(program, "7\rqs", "Not saved")
+    expect notice(program).starts_with("Not saved: field.csv, line 4:")
+    quit(program, "qd")
+    expect_plan("A,0,0,7,1,B\nB,100,0,2,1,A\n")
+    expect read_file("town/changes.csv") is none
+  })
+}
+
 // Two planners.
 
 test "someone else's save stays, however often I try to save" with scenarios {
@@ -146,6 +159,25 @@ test "someone else's save stays, however often I try to save" with scenarios {
     expect read_file("town/plan.csv") == town_with(8)
     expect read_file("town/changes.csv") == "their list"
     expect read_file("town/unsaved-2.csv") == town_with(7)
+  })
+}
+
+test "my save replaces someone else's that changed just the base" with scenarios {
+  in_town(() => {
+    first = start_on(pair)
+    press(first, "9\rs", "Saved")
+    theirs = "A,0,0,4,1,B\nB,100,0,2,1,A\n"
+    second = start_on(theirs)
+    expect_notice(second, "m\r", "Kept yours in 1 conflict.")
+    press(second, "s", "Saved")
+    quit(second)
+
+    expect_notice(
+      first,
+      "s",
+      "Saved, with 1 job in changes.csv. field.csv has changed. {one_change}",
+    )
+    press(start_on(theirs), "m", "A: code 1 → 4; yours is 9")
   })
 }
 

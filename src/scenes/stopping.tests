@@ -4,7 +4,11 @@ import tasks
 import server/scenarios { HostProcess, read_file }
 import ../keyboard { ctrl_c }
 import ../main { in_town }
-import ./steps { file_operations, press, start, town_with }
+import ../samples { header, pair }
+import ./steps {
+  expect_jobs, expect_notice, file_operations, no_changes, notice, one_change, press, put_plan,
+  quit, stale, start, start_on, town_with,
+}
 
 test "Ctrl-C and signals set unsaved work aside, and the next sitting says so" with scenarios {
   in_town(() => {
@@ -20,6 +24,42 @@ test "Ctrl-C and signals set unsaved work aside, and the next sitting says so" w
     expect read_file("town/unsaved-1.csv") == town_with(7)
     expect read_file("town/unsaved-2.csv") == town_with(8)
     expect read_file("town/plan.csv") is none
+  })
+}
+
+test "the start tells of others' changes, then of a stale list, then of work set aside"
+    with scenarios {
+  in_town(() => {
+    first = start_on(pair)
+    press(first, "s", "Saved")
+    quit(first)
+    for code in [7, 8] {
+      program = start_on(pair)
+      program.type_text("{code}\r{ctrl_c}")
+      expect program.wait_for_exit(5s) == 130
+    }
+
+    expect notice(start_on("A,0,0,1,1,B\nB,100,0,5,1,A\n"))
+      == "{one_change} {stale} Earlier work was set aside in unsaved-1.csv, unsaved-2.csv."
+  })
+}
+
+test "work that SIGQUIT sets aside is my own edit once it's renamed plan.csv" with scenarios {
+  in_town(() => {
+    first = start_on(pair)
+    press(first, "7\r", "(unsaved)")
+    first.signal(:quit)
+    expect first.wait_for_exit(10s) is not none
+    kept = "A,0,0,7,1,B\nB,100,0,2,1,A\n"
+    expect read_file("town/unsaved-1.csv") == "{header}{kept}"
+
+    put_plan(kept)
+    scenarios.main_host().edit_disk(disk => _ = disk.files.swap_remove("town/unsaved-1.csv"))
+    second = start_on(pair)
+    expect notice(second) == stale
+    expect_notice(second, "m", no_changes)
+    press(second, "s", "Saved")
+    expect_jobs("1,A,set code,1,7\n")
   })
 }
 
