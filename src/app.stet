@@ -1,6 +1,7 @@
 // The state of the interface, and what the planner can do to it. It knows nothing of keys or files.
 import unicode
 import ./assign
+import ./by_name
 import ./cells { Column, Refusal }
 import ./changes { Change }
 import ./clashes { Clash, involves, is_clash }
@@ -394,7 +395,7 @@ pub fn App.show_others(edit self, take field: Field) {
     return
   }
 
-  links = others.new_links(@base.value, field, changes.index(@current.plan))
+  links = others.new_links(@base.value, field, by_name.index(@current.plan))
   @set_field(field)
   if @take_news() is some(news) { @warn(news) }
   @dialog = :changes_by_others(Frozen.of(found), Frozen.of(links))

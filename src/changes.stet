@@ -2,9 +2,9 @@
 part crews
 
 import csv
+import ./by_name { Indexed, are_linked, in_field, index, named }
 import ./field { Field }
-import ./others
-import ./plan { Antenna, Phase, Plan, Row, max_phase }
+import ./plan { Antenna, Phase, Plan, max_phase }
 import ./sheet
 
 pub table Action | title: Str {
@@ -20,20 +20,6 @@ pub table Action | title: Str {
 // A job at one antenna, which has to be done before `phase` begins. `from` or `to` is empty where
 // there's nothing to give.
 pub data Change { phase: Phase, antenna: Text, action: Action, from: Text = "", to: Text = "" }
-
-pub spec fn named(plan: Plan, name: Str) -> Antenna? {
-  row = try plan.find(name)
-  plan.antennas[row].value
-}
-
-pub spec fn in_field(field: Field, name: Str) -> Antenna? {
-  row = try field.find(name)
-  field.antennas[row].value
-}
-
-pub spec fn are_linked(plan: Plan, name: Str, other: Str) -> Bool {
-  plan.find(name) is some(a) and plan.find(other) is some(b) and plan.are_neighbors(a, b)
-}
 
 // Whether the job is one that the crews need, with the right values and the right phase.
 spec fn is_needed(field: Field, plan: Plan, change: Change) -> Bool {
@@ -107,29 +93,6 @@ spec fn installs_come_first(changes: [Change]) -> Bool {
       every earlier in 0..at { changes[earlier].antenna != change.antenna }
     }
   }
-}
-
-// A plan in which antennas can be looked up by name, which is how the two tables are matched.
-pub data Indexed { plan: read Plan, rows: Map<Str, Row> }
-
-pub spec fn Indexed.is_complete(self) -> Bool {
-  every name: Text { @rows.get(name) == @plan.find(name) }
-}
-
-pub fn index(plan: Plan) -> Indexed {
-  claim identical(result.plan, plan) and result.is_complete()
-
-  var rows = Map<Str, Row>()
-  for row, antenna in plan.antennas { rows[antenna.name] = row }
-  Indexed { plan, rows }
-}
-
-fn Indexed.neighbor_names(self, name: Str) -> Set<Str> {
-  proved require @is_complete()
-  claim every other: Text { result.has(other) == are_linked(@plan, name, other) }
-
-  row = @rows.get(name) else return Set()
-  Set.of(@plan.neighbors[row].value.sorted().map(other => @plan.antennas[other].name[..]))
 }
 
 // Returns the changes by phase. Within one, removals come first, and then each antenna's jobs

@@ -3,6 +3,8 @@
 // allows.
 part of changes
 
+import ./others
+
 // The latest of some kinds of job that the crews have done at an antenna when `phase` begins.
 spec fn last_done(jobs: [Change], phase: Phase, name: Str, actions: [Action]) -> Change? {
   jobs.last_where(done => done.phase <= phase and done.antenna == name and actions.has(done.action))

@@ -2,7 +2,7 @@
 // from. Whatever differs between the base and the plan is the planner's own edit.
 part merge
 
-import ./changes { Indexed, are_linked, in_field, index, named }
+import ./by_name { Indexed, are_linked, in_field, index, named }
 import ./field { Field }
 import ./plan { Antenna, Plan, Row }
 
