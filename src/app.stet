@@ -3,12 +3,12 @@ import unicode
 import ./assign
 import ./by_name
 import ./cells { Column, Refusal }
-import ./changes { Change }
+import ./changes { Job }
 import ./clashes { Clash, involves, is_clash }
 import ./field { Field }
 import ./folder { Project, Saved }
 import ./numbers
-import ./others
+import ./others { Change }
 import ./plan { Antenna, Code, Phase, Plan, Pool, Row }
 
 // A plan, and how many clashes each of its phases has.
@@ -25,8 +25,8 @@ pub type Prompt = cell | new_name | search
 pub type Dialog =
   | keys
   | unsaved_work
-  | change_list(Frozen<List<Change>>)
-  | changes_by_others(Frozen<List<others.Change>>, Frozen<others.NewLinks>)
+  | change_list(Frozen<List<Job>>)
+  | changes_by_others(Frozen<List<Change>>, Frozen<others.NewLinks>)
 
 pub type Notice = info(Text) | warning(Text)
 
@@ -402,7 +402,7 @@ pub fn App.show_others(edit self, take field: Field) {
 }
 
 // Takes in the changes that `show_others` has listed.
-pub fn App.take_in(edit self, shown: [others.Change]) {
+pub fn App.take_in(edit self, shown: [Change]) {
   claim @current.plan == others.take_in((old @base).value, (old @field).value, old @current.plan)
   claim @base == old @field and @field == old @field and not @is_saved()
 

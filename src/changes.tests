@@ -34,20 +34,20 @@ test "the order of rows and of neighbors is no change" {
 test "neighbors are dropped in the order of the field's rows, each once" {
   field = field_of("A,0,0,1,1,Gone B C B Gone\nC,0,0,3,1,\nB,0,0,2,1,\n")
   plan = plan_of("A,0,0,1,1,\nB,0,0,2,1,\nC,0,0,3,1,\n")
-  expect between(field, plan).map(change => change.from[..]) == ["C", "B", "Gone"]
+  expect between(field, plan).map(job => job.from[..]) == ["C", "B", "Gone"]
 }
 
 test "a neighbor that's listed before it's installed needn't be added again" {
   field = field_of("A,0,0,1,1,New\n")
-  changes = between(field, plan_of("A,0,0,1,1,New\nNew,0,0,2,2,\n"))
-  expect changes.map(change => change.antenna[..]) == ["New", "New", "New", "New"]
+  jobs = between(field, plan_of("A,0,0,1,1,New\nNew,0,0,2,2,\n"))
+  expect jobs.map(job => job.antenna[..]) == ["New", "New", "New", "New"]
 }
 
 test "a change of phases is due before the first that differs, however late" {
   last = each(2..=99)
   (had, wanted) = each((last, last - 1), (last - 1, last))
-  changes = between(as_built(plan_of("A,0,0,1,1-{had},\n")), plan_of("A,0,0,1,1-{wanted},\n"))
-  expect changes.map(change => (Int(change.phase), change.action)) == [(last, Action.set_phases)]
+  jobs = between(as_built(plan_of("A,0,0,1,1-{had},\n")), plan_of("A,0,0,1,1-{wanted},\n"))
+  expect jobs.map(job => (Int(job.phase), job.action)) == [(last, Action.set_phases)]
 }
 
 test "late jobs are in the order of their phases' numbers" {
@@ -101,16 +101,16 @@ fn masts_of(plan: Plan) -> Map<Text, Mast> {
 }
 
 // Each job has to find what it says is there, and has to change something.
-fn carry_out(edit masts: Map<Text, Mast>, change: Change) {
-  expect change.from != change.to
-  match change.action {
-    :remove => expect masts.swap_remove(change.antenna)?.position == change.from
-    :install => expect masts.put(change.antenna, Mast { position: change.to }) is none
-    :move => expect replace(edit masts[change.antenna].position, change.to) == change.from
-    :set_code => expect replace(edit masts[change.antenna].code, change.to) == change.from
-    :set_phases => expect replace(edit masts[change.antenna].phases, change.to) == change.from
-    :drop_neighbor => expect masts[change.antenna].neighbors.swap_remove(change.from)
-    :add_neighbor => expect masts[change.antenna].neighbors.add(change.to)
+fn carry_out(edit masts: Map<Text, Mast>, job: Job) {
+  expect job.from != job.to
+  match job.action {
+    :remove => expect masts.swap_remove(job.antenna)?.position == job.from
+    :install => expect masts.put(job.antenna, Mast { position: job.to }) is none
+    :move => expect replace(edit masts[job.antenna].position, job.to) == job.from
+    :set_code => expect replace(edit masts[job.antenna].code, job.to) == job.from
+    :set_phases => expect replace(edit masts[job.antenna].phases, job.to) == job.from
+    :drop_neighbor => expect masts[job.antenna].neighbors.swap_remove(job.from)
+    :add_neighbor => expect masts[job.antenna].neighbors.add(job.to)
   }
 }
 
@@ -125,15 +125,10 @@ fn on_air(masts: Map<Text, Mast>, phase: Int) -> Map<Text, Mast> {
   }))
 }
 
-fn expect_plan_in_time(
-  take masts: Map<Text, Mast>,
-  changes: [Change],
-  plan: Plan,
-  rollout: Rollout,
-) {
-  expect changes.map(change => change.phase).is_sorted()
+fn expect_plan_in_time(take masts: Map<Text, Mast>, jobs: [Job], plan: Plan, rollout: Rollout) {
+  expect jobs.map(job => job.phase).is_sorted()
   for phase in phases_of(rollout) {
-    for change in changes.filter(change => change.phase == phase) { carry_out(edit masts, change) }
+    for job in jobs.filter(job => job.phase == phase) { carry_out(edit masts, job) }
     expect on_air(masts, phase) == on_air(masts_of(plan), phase)
   }
 
@@ -149,8 +144,8 @@ test "crews who follow the list have the plan on the air in each phase" (
   field = build(first, rollout)
   var plan = build(second, rollout)
   plan.remove(Int(removed) % plan.size())
-  changes = between(as_built(field), plan)
-  expect_plan_in_time(masts_of(field), changes, plan, rollout)
+  jobs = between(as_built(field), plan)
+  expect_plan_in_time(masts_of(field), jobs, plan, rollout)
 }
 
 // Each antenna lists the names in its own `links`, whether or not they list it back or exist.
@@ -179,7 +174,7 @@ fn text_of(masts: Map<Text, Mast>) -> Text {
 }
 
 // Opens a folder whose field.csv has just what the masts have, and returns its change list.
-fn jobs_for(masts: Map<Text, Mast>, plan: Plan) -> List<Change> {
+fn jobs_for(masts: Map<Text, Mast>, plan: Plan) -> List<Job> {
   io.make_folders("town")
   io.save("town/field.csv", text_of(masts))
   io.save("town/plan.csv", sheet.write(plan))
@@ -208,10 +203,10 @@ test "after each phase, the list has just the jobs that are left" (
   var masts = each(masts_of(build(first, rollout)), untidy_masts(first, rollout))
   var plan = build(second, rollout)
   plan.remove(Int(removed) % plan.size())
-  changes = jobs_for(masts, plan)
+  jobs = jobs_for(masts, plan)
   for phase in phases_of(rollout) {
-    for change in changes.filter(change => change.phase == phase) { carry_out(edit masts, change) }
-    (left, listed) = (changes.filter(change => change.phase > phase), jobs_for(masts, plan))
+    for job in jobs.filter(job => job.phase == phase) { carry_out(edit masts, job) }
+    (left, listed) = (jobs.filter(job => job.phase > phase), jobs_for(masts, plan))
     expect listed.size == left.size and Set.of(listed) == Set.of(left)
   }
 }
@@ -226,9 +221,9 @@ test "the crews' own work is no change by others, after any phase" (
   var plan = build(second, rollout)
   plan.remove(Int(removed) % plan.size())
   base = sheet.read_field(text_of(masts))
-  changes = between(base, plan)
+  jobs = between(base, plan)
   for phase in phases_of(rollout) {
-    for change in changes.filter(change => change.phase == phase) { carry_out(edit masts, change) }
+    for job in jobs.filter(job => job.phase == phase) { carry_out(edit masts, job) }
     expect others.find(base, sheet.read_field(text_of(masts)), plan).is_empty()
   }
 }

@@ -3,15 +3,15 @@
 // allows.
 part of changes
 
-import ./others
+import ./others { Change }
 
 // The latest of some kinds of job that the crews have done at an antenna when `phase` begins.
-spec fn last_done(jobs: [Change], phase: Phase, name: Str, actions: [Action]) -> Change? {
+spec fn last_done(jobs: [Job], phase: Phase, name: Str, actions: [Action]) -> Job? {
   jobs.last_where(done => done.phase <= phase and done.antenna == name and actions.has(done.action))
 }
 
 // Whether an antenna lists another as its neighbor when `phase` begins.
-spec fn lists_neighbor(field: Field, jobs: [Change], phase: Phase, name: Str, other: Str) -> Bool {
+spec fn lists_neighbor(field: Field, jobs: [Job], phase: Phase, name: Str, other: Str) -> Bool {
   latest = jobs.last_where(
     done => done.phase <= phase
       and done.antenna == name
@@ -109,7 +109,7 @@ pub proof fn links_are_ready_in_time(
 spec fn is_as_left(
   field: Field,
   plan: Plan,
-  jobs: [Change],
+  jobs: [Job],
   phase: Phase,
   now: Field,
   name: Str,
@@ -132,30 +132,24 @@ spec fn is_as_left(
   }
 }
 
-spec fn is_done(jobs: [Change], phase: Phase, name: Str, actions: [Action]) -> Bool {
+spec fn is_done(jobs: [Job], phase: Phase, name: Str, actions: [Action]) -> Bool {
   last_done(jobs, phase, name, actions) is not none
 }
 
 // From the table that the crews have after some phase's jobs, the list has just those that were
 // left, each due when it was.
-pub proof fn just_the_rest_is_listed(
-  field: Field,
-  plan: Plan,
-  phase: Phase,
-  now: Field,
-  change: Change,
-) {
+pub proof fn just_the_rest_is_listed(field: Field, plan: Plan, phase: Phase, now: Field, job: Job) {
   spec jobs = between(field, plan)
-  claim if is_as_left(field, plan, jobs, phase, now, change.antenna) {
-    between(now, plan).has(change) == (jobs.has(change) and change.phase > phase)
+  claim if is_as_left(field, plan, jobs, phase, now, job.antenna) {
+    between(now, plan).has(job) == (jobs.has(job) and job.phase > phase)
   }
 
-  name = change.antenna
+  name = job.antenna
   jobs_done(field, plan, phase, name)
-  links_listed(field, plan, phase, name, change.from)
-  links_listed(field, plan, phase, name, change.to)
+  links_listed(field, plan, phase, name, job.from)
+  links_listed(field, plan, phase, name, job.to)
   prove if is_as_left(field, plan, jobs, phase, now, name) {
-    is_needed(now, plan, change) == (is_needed(field, plan, change) and change.phase > phase)
+    is_needed(now, plan, job) == (is_needed(field, plan, job) and job.phase > phase)
   }
 }
 
@@ -165,7 +159,7 @@ pub proof fn crews_are_not_others(
   plan: Plan,
   phase: Phase,
   now: Field,
-  change: others.Change,
+  change: Change,
 ) {
   spec jobs = between(base, plan)
   spec far_end = if change.kind is :link_added(end) | :link_dropped(end) {
@@ -219,24 +213,24 @@ proof fn jobs_done(field: Field, plan: Plan, phase: Phase, name: Text) {
 
   match tables {
     (none, none) => {}
-    (some(had), none) => prove jobs.has(Change { ..job(had, :remove), from: position(had) })
+    (some(had), none) => prove jobs.has(Job { ..bare_job(had, :remove), from: position(had) })
     (none, some(wanted)) => {
-      prove jobs.has(Change { ..job(wanted, :install), to: position(wanted) })
-      prove jobs.has(Change { ..job(wanted, :set_code), to: code(wanted) })
-      prove jobs.has(Change { ..job(wanted, :set_phases), to: phases(wanted) })
+      prove jobs.has(Job { ..bare_job(wanted, :install), to: position(wanted) })
+      prove jobs.has(Job { ..bare_job(wanted, :set_code), to: code(wanted) })
+      prove jobs.has(Job { ..bare_job(wanted, :set_phases), to: phases(wanted) })
     }
     (some(had), some(wanted)) => {
       prove if had.east != wanted.east or had.north != wanted.north {
-        jobs.has(Change { ..job(wanted, :move), from: position(had), to: position(wanted) })
+        jobs.has(Job { ..bare_job(wanted, :move), from: position(had), to: position(wanted) })
       }
 
       prove if had.code != wanted.code {
-        jobs.has(Change { ..job(wanted, :set_code), from: code(had), to: code(wanted) })
+        jobs.has(Job { ..bare_job(wanted, :set_code), from: code(had), to: code(wanted) })
       }
 
       prove if first_difference(had, wanted, phase) is some(first) {
-        jobs.has(Change {
-          ..job(wanted, :set_phases),
+        jobs.has(Job {
+          ..bare_job(wanted, :set_phases),
           phase: first,
           from: phases(had),
           to: phases(wanted),
@@ -262,14 +256,14 @@ proof fn links_listed(field: Field, plan: Plan, phase: Phase, name: Text, other:
 
   if named(plan, name) is some(wanted) {
     prove if field.lists(name, other) and not are_linked(plan, name, other) {
-      jobs.has(Change { ..job(wanted, :drop_neighbor), from: other })
+      jobs.has(Job { ..bare_job(wanted, :drop_neighbor), from: other })
     }
 
     prove if are_linked(plan, name, other)
         and not field.lists(name, other)
         and named(plan, other) is some(neighbor) {
-      jobs.has(Change {
-        ..job(wanted, :add_neighbor),
+      jobs.has(Job {
+        ..bare_job(wanted, :add_neighbor),
         phase: max(wanted.phases[0], neighbor.phases[0]),
         to: other,
       })

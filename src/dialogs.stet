@@ -2,9 +2,9 @@
 import extra/term_ui as ui
 import extra/tui { Style }
 import ./app { App }
-import ./changes { Change }
+import ./changes { Job }
 import ./grid
-import ./others { NewLinks, Value }
+import ./others { Change, NewLinks, Value }
 import ./plan { Antenna }
 
 const keys: List<(Text, Text)> = [
@@ -55,29 +55,29 @@ fn unsaved_work(edit app: App, save: fn(edit App)) {
   })
 }
 
-fn change_list(edit app: App, list: [Change]) {
+fn change_list(edit app: App, list: [Job]) {
   title = "Change list: {list.size.with_noun("job", "jobs")}"
   ui.dialog("changes", title, width: :percent(90), height: :percent(80), () => {
     if app.loose_ends() is some(warning) { ui.text(warning, style: grid.doubtful) }
     if list.is_empty() { ui.text("The plan is the same as the field's table.") }
     ui.scroll_list("jobs", list.size, at => {
-      change = list[at]
-      if at == 0 or list[at - 1].phase != change.phase {
-        ui.label("Before phase {change.phase}", style: Style { bold: true })
+      job = list[at]
+      if at == 0 or list[at - 1].phase != job.phase {
+        ui.label("Before phase {job.phase}", style: Style { bold: true })
       }
 
-      ui.text("  {change.antenna}: {change.action.title} {values(change)}")
+      ui.text("  {job.antenna}: {job.action.title} {values(job)}")
     })
 
     close_key(edit app)
   })
 }
 
-fn values(change: Change) -> Text {
-  [change.from[..], change.to[..]].filter(value => not value.is_empty()).join(" → ")
+fn values(job: Job) -> Text {
+  [job.from[..], job.to[..]].filter(value => not value.is_empty()).join(" → ")
 }
 
-fn changes_by_others(edit app: App, list: [others.Change], links: NewLinks) {
+fn changes_by_others(edit app: App, list: [Change], links: NewLinks) {
   title = "{list.size.with_noun("change")} by others"
   ui.dialog("others", title, width: :percent(90), height: :percent(80), () => {
     ui.scroll_list("found", list.size, at => {
@@ -99,7 +99,7 @@ fn changes_by_others(edit app: App, list: [others.Change], links: NewLinks) {
   })
 }
 
-fn describe(app: App, links: NewLinks, change: others.Change) -> Text {
+fn describe(app: App, links: NewLinks, change: Change) -> Text {
   name = change.antenna
   (was, theirs) = (app.base.value.get(name), app.field.value.get(name))
   mine = app.current.plan.antennas.first_where(antenna => antenna.name == name)?.value
