@@ -1,7 +1,6 @@
 // The state of the interface, and what the planner can do to it. It knows nothing of keys or files.
 import unicode
 import ./assign
-import ./by_name
 import ./cells { Column, Refusal }
 import ./changes { Job }
 import ./clashes { Clash, involves, is_clash }
@@ -26,7 +25,7 @@ pub type Dialog =
   | keys
   | unsaved_work
   | change_list(Frozen<List<Job>>)
-  | changes_by_others(Frozen<List<Change>>, Frozen<others.NewLinks>)
+  | changes_by_others(Frozen<List<Change>>)
 
 pub type Notice = info(Text) | warning(Text)
 
@@ -395,10 +394,9 @@ pub fn App.show_others(edit self, take field: Field) {
     return
   }
 
-  links = others.new_links(@base.value, field, by_name.index(@current.plan))
   @set_field(field)
   if @take_news() is some(news) { @warn(news) }
-  @dialog = :changes_by_others(Frozen.of(found), Frozen.of(links))
+  @dialog = :changes_by_others(Frozen.of(found))
 }
 
 // Takes in the changes that `show_others` has listed.

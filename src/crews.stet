@@ -171,7 +171,7 @@ pub proof fn crews_are_not_others(
   // Any antenna could be linked to one that the planner removed.
   claim if is_as_left(base, plan, jobs, phase, now, change.antenna)
       and is_as_left(base, plan, jobs, phase, now, far_end)
-      and (change.kind is not :altered
+      and (change.kind is not :altered_what_i_removed(_)
         or every name: Text { is_as_left(base, plan, jobs, phase, now, name) }) {
     not others.is_change(base, now, plan, change)
   }

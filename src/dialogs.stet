@@ -4,7 +4,7 @@ import extra/tui { Style }
 import ./app { App }
 import ./changes { Job }
 import ./grid
-import ./others { Change, NewLinks, Value }
+import ./others { Change, Value }
 import ./plan { Antenna }
 
 const keys: List<(Text, Text)> = [
@@ -30,7 +30,7 @@ pub fn show(edit app: App, save: fn(edit App)) {
     :keys => key_list(edit app)
     :unsaved_work => unsaved_work(edit app, save)
     :change_list(list) => change_list(edit app, list.value)
-    :changes_by_others(list, links) => changes_by_others(edit app, list.value, links.value)
+    :changes_by_others(list) => changes_by_others(edit app, list.value)
   }
 }
 
@@ -77,7 +77,7 @@ fn values(job: Job) -> Text {
   [job.from[..], job.to[..]].filter(value => not value.is_empty()).join(" → ")
 }
 
-fn changes_by_others(edit app: App, list: [Change], links: NewLinks) {
+fn changes_by_others(edit app: App, list: [Change]) {
   title = "{list.size.with_noun("change")} by others"
   ui.dialog("others", title, width: :percent(90), height: :percent(80), () => {
     ui.scroll_list("found", list.size, at => {
@@ -87,7 +87,7 @@ fn changes_by_others(edit app: App, list: [Change], links: NewLinks) {
         ui.label(heading, style: Style { bold: true })
       }
 
-      ui.text("  {change.antenna}: {describe(app, links, change)}")
+      ui.text("  {change.antenna}: {describe(app, change)}")
     })
 
     if ui.is_pressed(:enter, help: "take in") {
@@ -99,7 +99,7 @@ fn changes_by_others(edit app: App, list: [Change], links: NewLinks) {
   })
 }
 
-fn describe(app: App, links: NewLinks, change: Change) -> Text {
+fn describe(app: App, change: Change) -> Text {
   name = change.antenna
   (was, theirs) = (app.base.value.get(name), app.field.value.get(name))
   mine = app.current.plan.antennas.first_where(antenna => antenna.name == name)?.value
@@ -112,9 +112,9 @@ fn describe(app: App, links: NewLinks, change: Change) -> Text {
       yours = if edits.is_empty() { "" } else { "; yours has {listed(edits, planned)}" }
       "removed, had {listed(Value.all, before)}{yours}"
     }
-    (:altered, some(before), some(now), _) => {
-      var parts = differing(before, now).map(value => step(value, before, now))
-      if links.get(name) is some(ends) { parts += ends.map(other => "link to {other} added") }
+    (:altered_what_i_removed(ends), some(before), some(now), _) => {
+      steps = differing(before, now).map(value => step(value, before, now))
+      parts = steps + ends.value.map(other => "link to {other} added")
       "{parts.join(", ")}; you removed it"
     }
     (:value(value), _, some(now), some(planned)) => {

@@ -13,7 +13,7 @@ pub fn take_in(base: Field, field: Field, plan: Plan) -> Plan {
   var draft = merged_antennas(base, field, mine)
   draft.copy_links(plan)
   draft.link_newcomers(field, mine)
-  draft.relink(link_changes(base, field, mine).keys())
+  draft.relink(link_changes(base, field, mine))
   draft.plan
 }
 
@@ -283,4 +283,12 @@ spec fn adds(changes: [Change], a: Text, b: Text) -> Bool {
 
 spec fn drops(changes: [Change], a: Text, b: Text) -> Bool {
   any change in changes { change.kind is :link_dropped(_) and is_between(change, a, b) }
+}
+
+spec fn is_between(change: Change, one: Str, other: Str) -> Bool {
+  match change.kind {
+    :link_added(end) | :link_dropped(end) =>
+      change.antenna == one and end == other or change.antenna == other and end == one
+    else => false
+  }
 }

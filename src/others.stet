@@ -12,7 +12,8 @@ pub type Value = position | code | phases
 pub type Kind =
   | added
   | removed
-  | altered  // An antenna that the planner removed has other values, or new links.
+  // An antenna that the planner removed has other values, or new links, or both.
+  | altered_what_i_removed(new_links: Ends)
   | value(Value)
   | link_added(Text)
   | link_dropped(Text)
@@ -20,8 +21,8 @@ pub type Kind =
 // A link's `antenna` is the end that's higher in the plan. In a conflict, the planner's side stays.
 pub data Change { antenna: Text, kind: Kind, is_conflict: Bool = false }
 
-// For each antenna that the planner removed, those that others have linked to it.
-pub type NewLinks = Map<Text, Set<Text>>
+// The antennas at the far ends of some links.
+pub type Ends = Frozen<Set<Text>>
 
 spec fn is_same(value: Value, one: Antenna, other: Antenna) -> Bool {
   (value is not :position or one.east == other.east and one.north == other.north)
@@ -44,6 +45,14 @@ pub spec fn is_new_link(base: Field, field: Field, plan: Plan, removed: Text, ot
     and not has_link(base, removed, other)
 }
 
+// The planner removed the antenna, and the field gives it other values or new links.
+spec fn is_removed_but_altered(base: Field, field: Field, plan: Plan, name: Text) -> Bool {
+  in_field(base, name) is some(was)
+    and in_field(field, name) is some(theirs)
+    and named(plan, name) is none
+    and (theirs != was or any other: Text { is_new_link(base, field, plan, name, other) })
+}
+
 // Whether others have made this change, and it's a conflict just if it says so.
 pub spec fn is_change(base: Field, field: Field, plan: Plan, change: Change) -> Bool {
   is_own_change(base, field, plan, change) or is_link_change(base, field, plan, change)
@@ -52,34 +61,23 @@ pub spec fn is_change(base: Field, field: Field, plan: Plan, change: Change) -> 
 // A change to the antenna itself, and not to a link between two of the plan's.
 spec fn is_own_change(base: Field, field: Field, plan: Plan, change: Change) -> Bool {
   name = change.antenna
-  is_relinked = any other: Text { is_new_link(base, field, plan, name, other) }
-  is_antenna_change(
-    in_field(base, name),
-    in_field(field, name),
-    named(plan, name),
-    is_relinked,
-    change,
-  )
+  if change.kind is :altered_what_i_removed(ends) {
+    is_removed_but_altered(base, field, plan, name) and change.is_conflict and every other: Text {
+      ends.value.has(other) == is_new_link(base, field, plan, name, other)
+    }
+  } else {
+    is_row_change(in_field(base, name), in_field(field, name), named(plan, name), change)
+  }
 }
 
-spec fn is_antenna_change(
-  was: Antenna?,
-  theirs: Antenna?,
-  mine: Antenna?,
-  is_relinked: Bool,
-  change: Change,
-) -> Bool {
+// A change that can be told from the antenna's own three rows.
+spec fn is_row_change(was: Antenna?, theirs: Antenna?, mine: Antenna?, change: Change) -> Bool {
   match change.kind {
     :added => was is none and theirs is not none and mine is none and not change.is_conflict
     :removed => was is not none
       and theirs is none
       and mine is not none
       and change.is_conflict == (mine != was)
-    :altered => was is not none
-      and theirs is not none
-      and mine is none
-      and (theirs != was or is_relinked)
-      and change.is_conflict
     :value(value) => theirs is some(now)
       and mine is some(planned)
       and not is_same(value, now, planned)
@@ -88,7 +86,7 @@ spec fn is_antenna_change(
         some(before) =>
           not is_same(value, now, before) and change.is_conflict != is_same(value, planned, before)
       }
-    :link_added(_) | :link_dropped(_) => false
+    :altered_what_i_removed(_) | :link_added(_) | :link_dropped(_) => false
   }
 }
 
@@ -116,22 +114,21 @@ spec fn is_common_pair(field: Field, plan: Plan, first: Text, second: Text) -> B
     and a < b
 }
 
-spec fn is_between(change: Change, one: Str, other: Str) -> Bool {
-  match change.kind {
-    :link_added(end) | :link_dropped(end) =>
-      change.antenna == one and end == other or change.antenna == other and end == one
-    else => false
-  }
-}
-
 // Returns the changes by others, conflicts first.
 pub fn find(base: Field, field: Field, plan: Plan) -> List<Change> {
   claim every change: Change { result.has(change) == is_change(base, field, plan, change) }
   claim result.all_distinct(change => change)
   claim every at in 1..result.size { result[at - 1].is_conflict or not result[at].is_conflict }
 
+  // This follows from the first claim, but a proof can't build the set of links that it would need.
+  claim every name: Text {
+    if is_removed_but_altered(base, field, plan, name) {
+      any change in result { change.antenna == name }
+    }
+  }
+
   mine = index(plan)
-  found = antenna_changes(base, field, mine) + link_changes(base, field, mine).keys()
+  found = antenna_changes(base, field, mine) + link_changes(base, field, mine)
   found.sorted_by(change => not change.is_conflict)
 }
 
@@ -169,18 +166,8 @@ pub proof fn nothing_new_is_missed(
 
   prove not is_change(base, field, plan, Change { antenna: name, kind: :added })
   prove not is_change(base, field, plan, Change { antenna: other, kind: :added })
-  prove not is_change(base, field, plan, Change {
-    antenna: name,
-    kind: :altered,
-    is_conflict: true,
-  })
-
-  prove not is_change(base, field, plan, Change {
-    antenna: other,
-    kind: :altered,
-    is_conflict: true,
-  })
-
+  prove not is_removed_but_altered(base, field, plan, name)
+  prove not is_removed_but_altered(base, field, plan, other)
   prove not is_change(base, field, plan, Change { antenna: name, kind: :link_added(other) })
   prove not is_change(base, field, plan, Change { antenna: other, kind: :link_added(name) })
 }
@@ -192,6 +179,11 @@ fn antenna_changes(base: Field, field: Field, mine: Indexed) -> List<Change> {
   }
 
   claim result.all_distinct(change => change)
+  claim every name: Text {
+    if is_removed_but_altered(base, field, mine.plan, name) {
+      any change in result { change.antenna == name }
+    }
+  }
 
   var found = List<Change>()
   for at, antenna in mine.plan.antennas {
@@ -218,9 +210,18 @@ fn antenna_changes(base: Field, field: Field, mine: Indexed) -> List<Change> {
 
     invariant found.all_distinct(change => change)
 
-    if not mine.rows.has(antenna.name) {
-      is_relinked = links.get(antenna.name) is some(ends) and not ends.is_empty()
-      found += to_unplanned(base.get(antenna.name), antenna.value, is_relinked)
+    invariant every name: Text {
+      if is_removed_but_altered(base, field, mine.plan, name)
+          and field.find(name) is some(row)
+          and row < at {
+        any change in found { change.antenna == name }
+      }
+    }
+
+    if mine.rows.has(antenna.name) { continue }
+    ends = ends_of(links, antenna.name)
+    if to_unplanned(base.get(antenna.name), antenna.value, ends) is some(change) {
+      found.push(change)
     }
   }
 
@@ -229,8 +230,7 @@ fn antenna_changes(base: Field, field: Field, mine: Indexed) -> List<Change> {
 
 fn to_planned(was: read Antenna?, theirs: read Antenna?, mine: Antenna) -> List<Change> {
   claim every change: Change {
-    result.has(change)
-      == (change.antenna == mine.name and is_antenna_change(was, theirs, mine, false, change))
+    result.has(change) == (change.antenna == mine.name and is_row_change(was, theirs, mine, change))
   }
 
   claim result.all_distinct(change => change)
@@ -249,26 +249,27 @@ fn to_planned(was: read Antenna?, theirs: read Antenna?, mine: Antenna) -> List<
     })
 }
 
-fn to_unplanned(was: read Antenna?, theirs: Antenna, is_relinked: Bool) -> List<Change> {
-  claim every change: Change {
-    result.has(change)
-      == (change.antenna == theirs.name
-        and is_antenna_change(was, theirs, none, is_relinked, change))
-  }
-
-  claim result.size <= 1
-
-  before = was else return [Change { antenna: theirs.name, kind: :added }]
-  if theirs == before and not is_relinked { return [] }
-  [Change { antenna: theirs.name, kind: :altered, is_conflict: true }]
+fn to_unplanned(was: read Antenna?, theirs: Antenna, new_links: Ends) -> Change? {
+  before = was else return Change { antenna: theirs.name, kind: :added }
+  if theirs == before and new_links.value.is_empty() { return none }
+  Change { antenna: theirs.name, kind: :altered_what_i_removed(new_links), is_conflict: true }
 }
 
+// For each antenna that the planner removed, those that others have linked to it.
+type NewLinks = Map<Text, Ends>
+
 spec fn has_end(links: NewLinks, removed: Text, other: Text) -> Bool {
-  links.get(removed) is some(ends) and ends.has(other)
+  links.get(removed) is some(ends) and ends.value.has(other)
+}
+
+fn ends_of(links: NewLinks, removed: Str) -> Ends {
+  claim every other: Text { result.value.has(other) == has_end(links, removed, other) }
+
+  links.get(removed) else Frozen.of(Set<Text>())
 }
 
 // A link that was dropped isn't among them, since that can be the crews' work on the list.
-pub fn new_links(base: Field, field: Field, mine: Indexed) -> NewLinks {
+fn new_links(base: Field, field: Field, mine: Indexed) -> NewLinks {
   proved require mine.is_complete()
   claim every removed: Text, other: Text {
     has_end(result, removed, other) == is_new_link(base, field, mine.plan, removed, other)
@@ -313,7 +314,9 @@ fn add_if_new(edit links: NewLinks, base: Field, field: Field, mine: Indexed, na
 
   if mine.rows.has(name) or base.find(name) is none { return }
   if name == end or field.find(name) is none or field.find(end) is none { return }
-  if not base.are_neighbors(name, end) { links.get_or_insert(name, Set()).add(end) }
+  if not base.are_neighbors(name, end) {
+    links.get_or_insert_by(name, () => Frozen.of(Set<Text>())).edit_value(ends => _ = ends.add(end))
+  }
 }
 
 pub fn differ(value: Value, one: Antenna, other: Antenna) -> Bool {
@@ -329,23 +332,59 @@ fn is_edited(value: Value, was: read Antenna?, now: Antenna) -> Bool {
   differ(value, was else return true, now)
 }
 
-// A link can only have changed if one of its ends lists something else now, which few do.
-fn link_changes(base: Field, field: Field, mine: Indexed) -> Set<Change> {
+// A change to a link, in a form that a Set can hold. `first` is the end that's higher in the plan.
+data ChangedLink { first: Text, second: Text, is_added: Bool }
+
+fn ChangedLink.change(self) -> Change {
+  Change {
+    antenna: @first,
+    kind: if @is_added { :link_added(@second) } else { :link_dropped(@second) },
+  }
+}
+
+spec fn ChangedLink.is_between(self, one: Str, other: Str) -> Bool {
+  @first == one and @second == other or @first == other and @second == one
+}
+
+fn link_changes(base: Field, field: Field, mine: Indexed) -> List<Change> {
   proved require mine.is_complete()
   claim every change: Change {
     result.has(change) == is_link_change(base, field, mine.plan, change)
   }
 
-  var found = Set<Change>()
+  claim result.all_distinct(change => change)
+
+  links = changed_links(base, field, mine)
+  prove every change: Change {
+    if is_link_change(base, field, mine.plan, change) {
+      change.kind is :link_added(second) | :link_dropped(second) and links.has(ChangedLink {
+        first: change.antenna,
+        second,
+        is_added: change.kind is :link_added(_),
+      })
+    }
+  }
+
+  links.map(link => link.change())
+}
+
+// A link can only have changed if one of its ends lists something else now, which few do.
+fn changed_links(base: Field, field: Field, mine: Indexed) -> Set<ChangedLink> {
+  proved require mine.is_complete()
+  claim every link: ChangedLink {
+    result.has(link) == is_link_change(base, field, mine.plan, link.change())
+  }
+
+  var found = Set<ChangedLink>()
   for at, antenna in mine.plan.antennas {
-    invariant every change in found { is_link_change(base, field, mine.plan, change) }
-    invariant every change: Change, one: Text, other: Text {
-      if is_link_change(base, field, mine.plan, change)
-          and is_between(change, one, other)
+    invariant every link in found { is_link_change(base, field, mine.plan, link.change()) }
+    invariant every link: ChangedLink, one: Text, other: Text {
+      if is_link_change(base, field, mine.plan, link.change())
+          and link.is_between(one, other)
           and base.lists(one, other) != field.lists(one, other)
           and mine.plan.find(one) is some(row)
           and row < at {
-        found.has(change)
+        found.has(link)
       }
     }
 
@@ -354,25 +393,25 @@ fn link_changes(base: Field, field: Field, mine: Indexed) -> Set<Change> {
     names = had + has
     spec earlier = found
     for place, other in names {
-      invariant every change: Change {
-        found.has(change)
-          == (earlier.has(change)
-            or is_link_change(base, field, mine.plan, change)
-              and any done in names[..place] { is_between(change, antenna.name, done) })
+      invariant every link: ChangedLink {
+        found.has(link)
+          == (earlier.has(link)
+            or is_link_change(base, field, mine.plan, link.change())
+              and any done in names[..place] { link.is_between(antenna.name, done) })
       }
 
-      if link_change(base, field, mine, antenna.name, other) is some(change) { found.add(change) }
+      if changed_link(base, field, mine, antenna.name, other) is some(link) { found.add(link) }
     }
   }
 
   found
 }
 
-fn link_change(base: Field, field: Field, mine: Indexed, one: Str, other: Str) -> Change? {
+fn changed_link(base: Field, field: Field, mine: Indexed, one: Str, other: Str) -> ChangedLink? {
   proved require mine.is_complete()
-  claim every change: Change {
-    (result == change)
-      == (is_link_change(base, field, mine.plan, change) and is_between(change, one, other))
+  claim every link: ChangedLink {
+    (result == link)
+      == (is_link_change(base, field, mine.plan, link.change()) and link.is_between(one, other))
   }
 
   is_linked = field.are_neighbors(one, other)
@@ -381,8 +420,5 @@ fn link_change(base: Field, field: Field, mine: Indexed, one: Str, other: Str) -
   (a, b) = (try mine.rows.get(one), try mine.rows.get(other))
   if a == b or is_linked == mine.plan.are_neighbors(a, b) { return none }
   (first, second) = if a < b { (one, other) } else { (other, one) }
-  Change {
-    antenna: first,
-    kind: if is_linked { :link_added(second) } else { :link_dropped(second) },
-  }
+  ChangedLink { first, second, is_added: is_linked }
 }

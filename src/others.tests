@@ -31,8 +31,8 @@ test "an antenna that comes or goes is one change, with its links" {
 test "an antenna that I removed is one conflict, whichever end lists its new links" {
   base = field_of("{pair}C,0,0,3,1,\n")
   field = field_of(each("{pair}C,0,0,3,1,A B\n", "A,0,0,1,1,B C\nB,100,0,2,1,A C\nC,0,0,4,1,\n"))
-  expect find(base, field, plan_of(pair))
-    == [Change { antenna: "C", kind: :altered, is_conflict: true }]
+  kind: Kind = :altered_what_i_removed(Frozen.of(Set<Text>.of(["A", "B"])))
+  expect find(base, field, plan_of(pair)) == [Change { antenna: "C", kind, is_conflict: true }]
   expect take_in(base, field, plan_of(pair)) == plan_of(pair)
 }
 
@@ -120,8 +120,9 @@ fn Tables.read(self) -> (Field, Field, Plan) {
   (field_of(rows_of(@base)), field_of(rows_of(@field)), plan_of(rows_of(@plan)))
 }
 
-fn Tables.has_new_link(self, name: Str) -> Bool {
-  @field.any((other, _) => is_linked(@field, name, other) and not is_linked(@base, name, other))
+fn Tables.newly_linked(self, name: Str) -> List<Text> {
+  @field.keys()
+    .filter(other => is_linked(@field, name, other) and not is_linked(@base, name, other))
 }
 
 fn Tables.changes(self) -> List<Change> {
@@ -131,8 +132,13 @@ fn Tables.changes(self) -> List<Change> {
       (none, some(_), none) => found.push(Change { antenna, kind: :added })
       (some(was), none, some(mine)) =>
         found.push(Change { antenna, kind: :removed, is_conflict: mine != was })
-      (some(was), some(theirs), none) if theirs != was or @has_new_link(antenna) =>
-        found.push(Change { antenna, kind: :altered, is_conflict: true })
+      (some(was), some(theirs), none) => {
+        ends = @newly_linked(antenna)
+        kind: Kind = :altered_what_i_removed(Frozen.of(Set.of(ends)))
+        if theirs != was or not ends.is_empty() {
+          found.push(Change { antenna, kind, is_conflict: true })
+        }
+      }
       (was, some(theirs), some(mine)) => for at, value in Value.all {
         if was?.get(at) != theirs[at] and mine[at] != theirs[at] {
           found.push(Change { antenna, kind: :value(value), is_conflict: was?.get(at) != mine[at] })
@@ -160,7 +166,9 @@ test "the changes are the model's" (sites: [Site; 4], theirs: List<Edit>, mine: 
   tables = Tables(sites, theirs, mine)
   (base, field, plan) = tables.read()
   found = find(base, field, plan)
-  expect Set.of(found) == Set.of(tables.changes()) and found.size == tables.changes().size
+  expected = tables.changes()
+  expect found.size == expected.size
+  expect found.all(change => expected.has(change)) and expected.all(change => found.has(change))
   expect found.map(change => not change.is_conflict).is_sorted()
 }
 

@@ -558,7 +558,7 @@ test "each change of field.csv is told once, by the first move that can, with no
   for (code, move) in steps.first_items(12) {
     desk.set_field("A,0,0,{code},1,\n")
     screen = desk.press(move.keys)
-    is_listing_others = desk.app.dialog is some(:changes_by_others(_, _))
+    is_listing_others = desk.app.dialog is some(:changes_by_others(_))
     can_tell = is_listing_others or move is :list_jobs | :save | :rename
     expect screen.contains("field.csv has changed.") == (can_tell and code != told)
     expect screen.contains("Press s") == (move is :list_jobs | :rename and code != told)
