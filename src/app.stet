@@ -1,6 +1,6 @@
 // The state of the interface, and what the planner can do to it. It knows nothing of keys or files.
-import unicode
 import ./assign
+import ./caseless { Caseless }
 import ./cells { Column, Refusal }
 import ./changes { Job }
 import ./clashes { Clash, involves, is_clash }
@@ -169,22 +169,6 @@ fn App.search(self, typed: Str) -> Row {
   @current.plan.find(typed.trim())
     else @next_row_where(row => Caseless(@current.plan.antennas[row].name).contains(wanted))
     else fail Refusal { message: "No antenna's name contains {typed.trim()}." }
-}
-
-// A text without its capitals, in two ways. `by_letter` keeps each part of the text as a part.
-// `spelled_out` also covers letters whose other case is longer, such as ß and SS.
-data Caseless { by_letter: Text, spelled_out: Text }
-
-fn Caseless.new(text: Str) -> Caseless {
-  by_letter = unicode.fold_simple(text).replace("İ", "i").replace("ı", "i")
-
-  // Spelling out splits some accents from their letters, so they're joined again.
-  spelled_out = unicode.nfc(unicode.fold_full(by_letter).replace("i\u{307}", "i"))
-  Caseless { by_letter, spelled_out }
-}
-
-fn Caseless.contains(self, part: Caseless) -> Bool {
-  @by_letter.contains(part.by_letter) or @spelled_out.contains(part.spelled_out)
 }
 
 // Looks below the selected row, and then from the top.

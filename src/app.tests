@@ -1,3 +1,5 @@
+import unicode
+
 // Whether a search of a table with just this name finds it.
 fn finds(typed: Str, name: Str) -> Bool {
   var plan = Plan.new()
