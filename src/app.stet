@@ -1,12 +1,12 @@
 // The state of the interface, and what the planner can do to it. It knows nothing of keys or files.
 import ./assign
 import ./caseless { Caseless }
-import ./cells { Column, Refusal }
+import ./cells { Column }
 import ./changes { Job }
 import ./clashes { Clash, involves, is_clash }
 import ./field { Field }
 import ./folder { Project, Saved }
-import ./numbers
+import ./messages { Notice }
 import ./others { Change }
 import ./plan { Antenna, Code, Phase, Plan, Pool, Row }
 
@@ -26,8 +26,6 @@ pub type Dialog =
   | unsaved_work
   | change_list(Frozen<List<Job>>)
   | changes_by_others(Frozen<List<Change>>)
-
-pub type Notice = info(Text) | warning(Text)
 
 // This is copied at every key, so all that's large is Frozen.
 pub type App {
@@ -82,7 +80,7 @@ spec fn is_accounted_for(
 }
 
 pub fn App.new(take project: Project) -> App {
-  notice = opening_notice(project)
+  notice = messages.opened(project)
   Project { field, base, plan, pool, .. } = take project
   now = Frozen.of(field)
   App {
@@ -94,24 +92,6 @@ pub fn App.new(take project: Project) -> App {
     current: Frozen.of(Version { number: 0, counts: clashes.count_by_phase(plan), plan }),
     notice,
   }
-}
-
-fn opening_notice(project: Project) -> Notice? {
-  var sentences = List<Text>()
-  if project.changes_by_others > 0 { sentences.push(others_warning(project.changes_by_others)) }
-  if project.is_list_stale {
-    sentences.push("changes.csv doesn't match the plan. Press s to write it.")
-  }
-
-  if not project.set_aside.is_empty() {
-    sentences.push("Earlier work was set aside in {project.set_aside.join(", ")}.")
-  }
-
-  if sentences.is_empty() { none } else { :warning(sentences.join(" ")) }
-}
-
-fn others_warning(count: Size) -> Text {
-  "field.csv has {count.with_noun("change")} by others. Press m."
 }
 
 // Stays put at either end of the row.
@@ -153,13 +133,7 @@ pub fn App.next_clash(edit self) {
   if @next_row_where(row => not @troubled_phases(row).is_empty()) is some(row) {
     @row = row
   } else {
-    @notice = :info(
-      if @phase is some(phase) {
-        "Phase {phase} has no clash."
-      } else {
-        "There's no clash in any phase."
-      }
-    )
+    @notice = messages.no_clash(@phase)
   }
 }
 
@@ -168,7 +142,7 @@ fn App.search(self, typed: Str) -> Row {
   wanted = Caseless(typed.trim())
   @current.plan.find(typed.trim())
     else @next_row_where(row => Caseless(@current.plan.antennas[row].name).contains(wanted))
-    else fail Refusal { message: "No antenna's name contains {typed.trim()}." }
+    else fail messages.not_found(typed.trim())
 }
 
 // Looks below the selected row, and then from the top.
@@ -201,12 +175,12 @@ pub fn App.preview(self) -> Plan {
   cells.set(edit plan, @row, @column, @typed)
   (before, after) = (@current.plan.antennas[@row], plan.antennas[@row])
   if after.code != before.code and after.code is some(code) and not @pool.value.has(code) {
-    fail Refusal { message: "Code {code} isn't in the pool, {numbers.format(@pool.value)}." }
+    fail messages.outside_pool(code, @pool.value)
   }
 
   // The change list would have the crews take it down and put up another.
   if after.name != before.name and @field.value.find(before.name) is not none {
-    fail Refusal { message: "The crews know {before.name} by that name, so it has to keep it." }
+    fail messages.known_to_crews(before.name)
   }
 
   plan
@@ -255,7 +229,7 @@ pub fn App.remove(edit self) {
   require @has_selection()
 
   var plan = copy @current.plan
-  @notice = :info("Removed {plan.antennas[@row].name}. Press u to undo.")
+  @notice = messages.removed(plan.antennas[@row].name)
   plan.remove(@row)
   @change_to(plan)
   @select_near(@row)
@@ -270,7 +244,7 @@ pub fn App.take_code(edit self, code: Code) {
   require @has_selection()
 
   @change_to(@current.plan.with_code(@row, code))
-  @notice = :info("{@current.plan.antennas[@row].name} now has code {code}.")
+  @notice = messages.took_code(@current.plan.antennas[@row].name, code)
 }
 
 pub fn App.give_missing_codes(edit self) {
@@ -291,26 +265,12 @@ pub fn App.give_missing_codes(edit self) {
   }
 
   assign.Outcome { plan, coded, left } = assign.missing_codes(@current.plan, @pool.value, @phase)
-  var sentences = List<Text>()
-  if coded > 0 {
-    // A free code starts no clash, so the counts stay.
-    @add_version(plan, @current.counts, former_base: none)
-    sentences.push("Coded {coded.with_noun("antenna")}.")
-  }
 
-  if left.first() is some(first) {
-    @row = first
-    names = left.map(row => copy @current.plan.antennas[row].name)
-    sentences.push("No code is free for {some_antennas(names)}.")
-  }
-
-  if sentences.is_empty() {
-    scope = if @phase is some(phase) { " in phase {phase}" } else { "" }
-    sentences.push("Every antenna{scope} has a code.")
-  }
-
-  message = sentences.join(" ")
-  @notice = if left.is_empty() { :info(message) } else { :warning(message) }
+  // A free code starts no clash, so the counts stay.
+  if coded > 0 { @add_version(plan, @current.counts, former_base: none) }
+  if left.first() is some(first) { @row = first }
+  names = left.map(row => copy @current.plan.antennas[row].name)
+  @notice = messages.gave_codes(coded, names, @phase)
 }
 
 // `plan` may differ from the current one only in the selected antenna and its links.
@@ -333,12 +293,12 @@ fn App.add_version(
 }
 
 pub fn App.undo(edit self) {
-  step = @past.pop() else return @warn("There's nothing to undo.")
+  step = @past.pop() else return @warn(messages.nothing_to_undo)
   @future.push(@go_to(step))
 }
 
 pub fn App.redo(edit self) {
-  step = @future.pop() else return @warn("There's nothing to redo.")
+  step = @future.pop() else return @warn(messages.nothing_to_redo)
   @past.push(@go_to(step))
 }
 
@@ -374,7 +334,7 @@ fn App.warn_of_changed_field(edit self) {
 pub fn App.show_others(edit self, take field: Field) {
   found = others.find(@base.value, field, @current.plan)
   if found.is_empty() {
-    @notice = :info("field.csv has no changes by others.")
+    @notice = messages.no_changes_by_others
     return
   }
 
@@ -396,19 +356,7 @@ pub fn App.take_in(edit self, shown: [Change]) {
   @select_near((if selected is some(name) { @current.plan.find(name) } else { none }) else @row)
 
   conflicts = shown.count(change => change.is_conflict)
-  taken = shown.size - conflicts
-  var sentences = List<Text>()
-  if taken > 0 { sentences.push("Took in {taken.with_noun("change")}.") }
-  if conflicts > 0 {
-    sentences.push("Kept yours in {conflicts.with_noun("conflict")}.")
-  }
-
-  message = sentences.join(" ")
-  @notice = if @loose_ends() is some(warning) {
-    :warning("{message} {warning}")
-  } else {
-    :info(message)
-  }
+  @notice = messages.took_in(shown.size - conflicts, conflicts, @loose_ends())
 }
 
 pub fn App.show_changes(edit self, take field: Field) {
@@ -421,17 +369,7 @@ pub fn App.show_changes(edit self, take field: Field) {
 pub fn App.loose_ends(self) -> Text? {
   clash_phases = @current.counts.filter(((_, count)) => count > 0).map(((phase, _)) => Int(phase))
   uncoded = @current.plan.antennas.count(antenna => antenna.code is none)
-  var sentences = List<Text>()
-  if not clash_phases.is_empty() {
-    noun = if clash_phases.size == 1 { "phase" } else { "phases" }
-    sentences.push("Clashes remain in {noun} {numbers.format(clash_phases)}.")
-  }
-
-  if uncoded > 0 {
-    sentences.push("{uncoded.with_noun("antenna has", "antennas have")} no code.")
-  }
-
-  if sentences.is_empty() { none } else { sentences.join(" ") }
+  messages.loose_ends(clash_phases, uncoded)
 }
 
 pub fn App.is_saved(self) -> Bool {
@@ -448,34 +386,10 @@ pub fn App.saved(edit self, take saved: Saved) {
 
   @saved_number = @current.number
   @saved_plan = proof_only(@current.plan)
-  message = "Saved, with {saved.jobs.with_noun("job", "jobs")} in changes.csv."
-  var warnings = List<Text>()
   @set_field(saved.field)
-  if @take_news() is some(news) { warnings.push(news) }
-  if saved.changes_by_others > 0 {
-    warnings.push(others_warning(saved.changes_by_others))
-  } else {
-    @base = @field
-  }
-
-  if not saved.removed.is_empty() {
-    warnings.push("The list removes {some_antennas(saved.removed)}.")
-  }
-
-  if @loose_ends() is some(warning) { warnings.push(warning) }
-  @notice = if warnings.is_empty() {
-    :info(message)
-  } else {
-    :warning("{message} {warnings.join(" ")}")
-  }
-}
-
-// Counts them, and names the first few.
-fn some_antennas(names: [Text]) -> Text {
-  named = names.first_items(3)
-  rest = names.size - named.size
-  more = if rest > 0 { " and {rest.with_commas()} more" } else { "" }
-  "{names.size.with_noun("antenna")}: {named.join(", ")}{more}"
+  news = @take_news()
+  if saved.changes_by_others == 0 { @base = @field }
+  @notice = messages.saved(saved.jobs, saved.removed, saved.changes_by_others, news, @loose_ends())
 }
 
 pub fn App.not_saved(edit self, reason: Str) {
@@ -483,5 +397,5 @@ pub fn App.not_saved(edit self, reason: Str) {
 
   @saved_number = none
   @saved_plan = proof_only(none)
-  @warn("Not saved: {reason}")
+  @notice = messages.not_saved(reason)
 }
