@@ -7,6 +7,7 @@ import ./clashes { Clash, involves, is_clash }
 import ./field { Field }
 import ./folder { Project, Saved }
 import ./messages { Notice }
+import ./news { FieldWatch, Occasion }
 import ./others { Change }
 import ./plan { Antenna, Code, Phase, Plan, Pool, Row }
 
@@ -29,10 +30,8 @@ pub type Dialog =
 
 // This is copied at every key, so all that's large is Frozen.
 pub type App {
-  // What field.csv held when it was last read.
-  pub readonly field: Frozen<Field>,
-  // What it held at the start, or when the planner was last told that it had changed.
-  told_field: Frozen<Field>,
+  // The table that the crews have now.
+  pub readonly field: FieldWatch,
   // The table that the plan was made from.
   pub readonly base: Frozen<Field>,
   pub readonly pool: Frozen<Pool>,
@@ -84,8 +83,7 @@ pub fn App.new(take project: Project) -> App {
   Project { field, base, plan, pool, .. } = take project
   now = Frozen.of(field)
   App {
-    field: now,
-    told_field: now,
+    field: FieldWatch(now),
     base: if take base is some(kept) { Frozen.of(kept) } else { now },
     pool: Frozen.of(pool),
     saved_plan: proof_only(plan),
@@ -170,7 +168,9 @@ pub fn App.ask(edit self, prompt: Prompt) {
 }
 
 // The plan as it would be if what's been typed were entered in the selected cell.
-pub fn App.preview(self) -> Plan {
+pub fn App.preview(self) -> Plan { @plan_as_typed(@field.latest.value) }
+
+fn App.plan_as_typed(self, field: Field) -> Plan {
   var plan = copy @current.plan
   cells.set(edit plan, @row, @column, @typed)
   (before, after) = (@current.plan.antennas[@row], plan.antennas[@row])
@@ -179,7 +179,7 @@ pub fn App.preview(self) -> Plan {
   }
 
   // The change list would have the crews take it down and put up another.
-  if after.name != before.name and @field.value.find(before.name) is not none {
+  if after.name != before.name and field.find(before.name) is not none {
     fail messages.known_to_crews(before.name)
   }
 
@@ -202,11 +202,17 @@ pub fn App.enter(edit self) {
   @prompt = none
 }
 
-// Enters a name, which `field` may rule out. A refusal leaves no room for news of the field.
+// Like `enter` in the column of names, where the field.csv that has just been read may rule one
+// out.
 pub fn App.rename(edit self, take field: Field) {
-  @set_field(field)
-  @enter()
-  if @prompt is none { @warn_of_changed_field() }
+  plan = @plan_as_typed(field) catch refusal {
+    @update_field(field, :refused_renaming)
+    return @warn(refusal.message)
+  }
+
+  @change_to(plan)
+  @prompt = none
+  @update_field(field, :renaming)
 }
 
 // A new antenna is most often another sector of a site, so it starts from the selected one.
@@ -316,19 +322,9 @@ fn App.go_to(edit self, take step: Step) -> Step {
 
 pub fn App.warn(edit self, message: Str) { @notice = :warning(message) }
 
-fn App.set_field(edit self, take field: Field) {
-  // An unchanged file goes on sharing its memory with the base.
-  if field.text != @field.text { @field = Frozen.of(field) }
-}
-
-// Returns what to say if the crews' table has changed, and counts the planner as told.
-fn App.take_news(edit self) -> Text? {
-  told = replace(edit @told_field, @field)
-  if @field.value.has_same_rows(told.value) { none } else { "field.csv has changed." }
-}
-
-fn App.warn_of_changed_field(edit self) {
-  if @take_news() is some(news) { @warn("{news} Press s to write the list from it.") }
+// Keeps a field.csv that has just been read, and warns if there's news of it.
+fn App.update_field(edit self, take field: Field, occasion: Occasion) {
+  if @field.update(field, occasion) is some(news) { @warn(news) }
 }
 
 pub fn App.show_others(edit self, take field: Field) {
@@ -338,20 +334,20 @@ pub fn App.show_others(edit self, take field: Field) {
     return
   }
 
-  @set_field(field)
-  if @take_news() is some(news) { @warn(news) }
+  @update_field(field, :list_of_others)
   @dialog = :changes_by_others(Frozen.of(found))
 }
 
 // Takes in the changes that `show_others` has listed.
 pub fn App.take_in(edit self, shown: [Change]) {
-  claim @current.plan == others.take_in((old @base).value, (old @field).value, old @current.plan)
-  claim @base == old @field and @field == old @field and not @is_saved()
+  claim @current.plan
+    == others.take_in((old @base).value, (old @field).latest.value, old @current.plan)
+  claim @base == (old @field).latest and @field == old @field and not @is_saved()
 
   selected = copy @current.plan.antennas.get(@row)?.name
-  plan = others.take_in(@base.value, @field.value, @current.plan)
+  plan = others.take_in(@base.value, @field.latest.value, @current.plan)
   counts = clashes.count_by_phase(plan)
-  former_base = replace(edit @base, @field)
+  former_base = replace(edit @base, @field.latest)
   @add_version(plan, counts, former_base)
   @select_near((if selected is some(name) { @current.plan.find(name) } else { none }) else @row)
 
@@ -360,9 +356,8 @@ pub fn App.take_in(edit self, shown: [Change]) {
 }
 
 pub fn App.show_changes(edit self, take field: Field) {
-  @set_field(field)
-  @warn_of_changed_field()
-  @dialog = :change_list(Frozen.of(changes.between(@field.value, @current.plan)))
+  @update_field(field, :list_of_jobs)
+  @dialog = :change_list(Frozen.of(changes.between(@field.latest.value, @current.plan)))
 }
 
 // What the planner should know before the change list goes to the crews.
@@ -386,9 +381,8 @@ pub fn App.saved(edit self, take saved: Saved) {
 
   @saved_number = @current.number
   @saved_plan = proof_only(@current.plan)
-  @set_field(saved.field)
-  news = @take_news()
-  if saved.changes_by_others == 0 { @base = @field }
+  news = @field.update(saved.field, :save)
+  if saved.changes_by_others == 0 { @base = @field.latest }
   @notice = messages.saved(saved.jobs, saved.removed, saved.changes_by_others, news, @loose_ends())
 }
 
