@@ -101,8 +101,8 @@ fn changes_by_others(edit app: App, list: [Change]) {
 
 fn describe(app: App, change: Change) -> Text {
   name = change.antenna
-  (was, theirs) = (app.base.value.get(name), app.field.latest.value.get(name))
-  mine = app.current.plan.antennas.first_where(antenna => antenna.name == name)?.value
+  (was, theirs) = (app.base().get(name), app.field.latest.value.get(name))
+  mine = app.plan().antennas.first_where(antenna => antenna.name == name)?.value
   match (change.kind, was, theirs, mine) {
     (:link_added(other), _, _, _) => "link to {other} added"
     (:link_dropped(other), _, _, _) => "link to {other} dropped"

@@ -26,7 +26,7 @@ const headings = [
 const earlier_phases = 3
 
 pub fn phase_line(app: App) {
-  chosen = app.current.counts.find_where(((phase, _)) => app.phase == phase) else 0
+  chosen = app.counts().find_where(((phase, _)) => app.phase == phase) else 0
   ui.with_size(height: :fixed(1), (columns, _) => {
     // The last count fits even if the space after it doesn't.
     does_fit = phase_runs(app, 0).sum(run => run.text.size) - 1 <= columns
@@ -39,7 +39,7 @@ fn phase_runs(app: App, skipped: Size) -> List<Run> {
   var runs = List<Run>()
   runs.push(Run { text: " Clashes by phase " })
   if skipped > 0 { runs.push(Run { text: "…" }) }
-  for (phase, count) in app.current.counts[skipped..] {
+  for (phase, count) in app.counts()[skipped..] {
     style = Style { ..if count == 0 { good } else { bad }, reverse: app.phase == phase }
     runs.push(Run { text: " {phase}: {count_text(count)} ", style })
   }
@@ -53,13 +53,13 @@ fn count_text(count: Int) -> Text {
 
 // Returns the row that's selected after any key or click.
 pub fn antennas(app: App) -> Row {
-  ui.table_list("table", headings, app.current.plan.size(), app.row, (row, at) => {
+  ui.table_list("table", headings, app.plan().size(), app.row, (row, at) => {
     if Column.all.get(at - 1) is some(column) { cell(app, row, column) } else { status(app, row) }
   })
 }
 
 fn is_off(app: App, row: Row) -> Bool {
-  not app.current.plan.antennas[row].phases.any(phase => app.is_in_view(phase))
+  not app.plan().antennas[row].phases.any(phase => app.is_in_view(phase))
 }
 
 fn status(app: App, row: Row) {
@@ -68,8 +68,8 @@ fn status(app: App, row: Row) {
 }
 
 fn cell(app: App, row: Row, column: Column) {
-  text = cells.text(app.current.plan, row, column)
-  is_in_pool = app.current.plan.antennas[row].code is some(code) and app.pool.value.has(code)
+  text = cells.text(app.plan(), row, column)
+  is_in_pool = app.plan().antennas[row].code is some(code) and app.pool.value.has(code)
   style = if column is :code and not is_in_pool { doubtful } else { Style {} }
   ui.label(
     if text.is_empty() { "-" } else { text },

@@ -37,16 +37,16 @@ claim never uses App.saved except [save]
 fn save(path: Path, edit on_disk: Frozen<OnDisk>, edit app: App) {
   // The plan counts as saved just if it was this plan that was written, and nothing failed.
   claim before folder.save(_, _, plan, base) {
-    plan == (old app).current.plan and base == (old app).base.value
+    plan == (old app).plan() and base == (old app).base()
   }
 
   claim app.is_saved() == folder.save returned _
   claim after folder.save(_, _, _, _) failed _ { App.not_saved called }
 
-  saved = folder.save(path, edit on_disk, app.current.plan, app.base.value) catch e {
+  saved = folder.save(path, edit on_disk, app.plan(), app.base()) catch e {
     return app.not_saved(match e {
       folder.Unusable(problem) => problem.message
-      io.Error(problem) if problem.reason is :changed => give_way(path, app.current.plan)
+      io.Error(problem) if problem.reason is :changed => give_way(path, app.plan())
       io.Error(problem) => problem.unquoted()
     })
   }
@@ -76,11 +76,11 @@ fn read_field(path: Path, edit app: App) -> fields.Field? {
 // stays as it is.
 fn rescue(path: Path, app: App) {
   claim app.is_saved() or folder.set_aside returned _ or Console.print called
-  claim before folder.set_aside(_, plan) { plan == app.current.plan }
+  claim before folder.set_aside(_, plan) { plan == app.plan() }
 
   if app.is_saved() { return }
-  name = folder.set_aside(path, app.current.plan) catch e {
-    Console.print(sheet.write(app.current.plan))
+  name = folder.set_aside(path, app.plan()) catch e {
+    Console.print(sheet.write(app.plan()))
     return Log.line("codeplan: can't keep the unsaved plan, so it's printed above: {e}")
   }
 

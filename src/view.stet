@@ -62,7 +62,7 @@ fn detail_panels(edit app: App) {
     return panels_for(edit app, plan, ", as typed")
   }
 
-  shown = copy app.current
+  shown = copy app.history.current
   panels_for(edit app, shown.plan, "")
 }
 

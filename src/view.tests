@@ -38,7 +38,7 @@ fn Desk.frame(edit self) -> tui.Frame {
     show(
       edit @app,
       (edit app) => {
-        changes_by_others = others.find(app.base.value, @field, app.current.plan).size
+        changes_by_others = others.find(app.base(), @field, app.plan()).size
         app.saved(Saved { field: @field, jobs: 0, removed: [], changes_by_others })
       },
       (edit _) => @field,
@@ -188,7 +188,7 @@ test "Enter takes the code at each place in the list" {
   expect listed == ["*3 unused", "4 unused", "2 5.1 km Hill", "1 5.0 km Mill"]
   place = each(0..4)
   _ = desk.press("f{down.repeat(place)}\r")
-  expect desk.app.current.plan.antennas[4].code == [3, 4, 2, 1][place]
+  expect desk.app.plan().antennas[4].code == [3, 4, 2, 1][place]
 }
 
 test "the last free code of a large pool can be seen and taken" {
@@ -221,12 +221,12 @@ test "undo and redo go through the same plans, time after time" {
   var desk = Desk.new(), plans = List<Plan>()
   for keys in ["", "4\r", "{down}x", "aQuay\r", "f\r"] {
     _ = desk.press(keys)
-    plans.push(desk.app.current.plan)
+    plans.push(desk.app.plan())
   }
 
   for (key, at) in [("u", 3), ("uuu", 0), ("rr", 2), ("u", 1), ("rrr", 4), ("uuuu", 0)] {
     _ = desk.press(key)
-    expect desk.app.current.plan == plans[at] and desk.app.is_saved() == (at == 0)
+    expect desk.app.plan() == plans[at] and desk.app.is_saved() == (at == 0)
   }
 }
 
@@ -427,12 +427,12 @@ test "no keys lose the selection, spoil the counts or get past undo" (
 
   for choice in choices.first_items(60) {
     _ = desk.press(any_key[Int(choice) % any_key.size])
-    expect desk.app.has_selection() or desk.app.current.plan.size() == 0
-    expect desk.app.current.counts == clashes.count_by_phase(desk.app.current.plan)
+    expect desk.app.has_selection() or desk.app.plan().size() == 0
+    expect desk.app.counts() == clashes.count_by_phase(desk.app.plan())
   }
 
   for _ in choices { desk.app.undo() }
-  expect desk.app.current.plan == sheet.read(town, :refuse)
+  expect desk.app.plan() == sheet.read(town, :refuse)
 }
 
 test "a screen of any size can be drawn" (columns: u8, rows: u8) {
@@ -596,7 +596,7 @@ test "Enter takes the highlighted code after g has shortened the open list" {
 
 test "a g that gives no code leaves what there is to redo" {
   var desk = Desk.new("{header}A,0,0,1,1,P\nP,100,0,{each("", "1")},1,\n", pool: [1])
-  expect desk.press("xugr").contains("(unsaved)") and desk.app.current.plan.size() == 1
+  expect desk.press("xugr").contains("(unsaved)") and desk.app.plan().size() == 1
 }
 
 test "undoing or redoing g selects the antenna from before it" {
