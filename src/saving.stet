@@ -1,7 +1,8 @@
 // Saves the plan and reads field.csv for the view, and tells the app how that went.
 part of main
 
-import ./field as fields
+import ./field { Field }
+import ./folder { Saved, Unusable }
 import ./plan { Plan }
 
 fn save(path: Path, edit on_disk: Frozen<OnDisk>, edit app: App) {
@@ -13,31 +14,32 @@ fn save(path: Path, edit on_disk: Frozen<OnDisk>, edit app: App) {
   claim app.is_saved() == folder.save returned _
   claim after folder.save(_, _, _, _) failed _ { App.not_saved called }
 
-  saved = folder.save(path, edit on_disk, app.plan(), app.base()) catch e {
-    return app.not_saved(match e {
-      folder.Unusable(problem) => problem.message
-      io.Error(problem) if problem.reason is :changed => give_way(path, app.plan())
-      io.Error(problem) => problem.unquoted()
-    })
+  saved = in_plain_words(() => {
+    save_or_give_way(path, edit on_disk, app.plan(), app.base())
+  }) catch problem {
+    return app.not_saved(problem.message)
   }
 
   app.saved(saved)
 }
 
-// Sets the plan aside after someone else's save, and says how that went.
-fn give_way(path: Path, plan: Plan) -> Text {
-  name = folder.set_aside(path, plan) catch e { return e.unquoted() }
-  "someone else changed plan.csv. Yours is in {name}."
+// After someone else's save, it sets the plan aside, and fails with where that is.
+fn save_or_give_way(path: Path, edit on_disk: Frozen<OnDisk>, plan: Plan, base: Field) -> Saved {
+  folder.save(path, edit on_disk, plan, base) catch io.Error { reason: :changed, .. } {
+    name = folder.set_aside(path, plan)
+    fail Unusable { message: "someone else changed plan.csv. Yours is in {name}." }
+  }
 }
 
 // Returns none, with a warning, if field.csv can't be used.
-fn read_field(path: Path, edit app: App) -> fields.Field? {
-  folder.read_field(path) catch e {
-    app.warn(match e {
-      folder.Unusable(problem) => problem.message
-      io.Error(problem) => problem.unquoted()
-    })
-
+fn read_field(path: Path, edit app: App) -> Field? {
+  in_plain_words(() => folder.read_field(path)) catch problem {
+    app.warn(problem.message)
     return none
   }
+}
+
+// Runs `step`, and gives a failure of the disk a message for the planner, as the folder's own have.
+fn in_plain_words<R>(step: fn() -> R fails Unusable | io.Error) -> R fails Unusable {
+  step() catch io.Error(problem) { fail Unusable { message: problem.unquoted() } }
 }
