@@ -199,7 +199,7 @@ fn antenna_changes(base: Field, field: Field, mine: Indexed) -> List<Change> {
     found += to_planned(base.get(antenna.name), field.get(antenna.name), antenna.value)
   }
 
-  links = new_links(base, field, mine)
+  var links = new_links(base, field, mine)
   for at, antenna in field.antennas {
     invariant every change: Change {
       found.has(change)
@@ -218,8 +218,14 @@ fn antenna_changes(base: Field, field: Field, mine: Indexed) -> List<Change> {
       }
     }
 
+    invariant every name: Text, other: Text {
+      if field.find(name) is some(row) and row >= at {
+        has_end(links, name, other) == is_new_link(base, field, mine.plan, name, other)
+      }
+    }
+
     if mine.rows.has(antenna.name) { continue }
-    ends = ends_of(links, antenna.name)
+    ends = take_ends(edit links, antenna.name)
     if to_unplanned(base.get(antenna.name), antenna.value, ends) is some(change) {
       found.push(change)
     }
@@ -256,16 +262,23 @@ fn to_unplanned(was: read Antenna?, theirs: Antenna, new_links: Ends) -> Change?
 }
 
 // For each antenna that the planner removed, those that others have linked to it.
-type NewLinks = Map<Text, Ends>
+type NewLinks = Map<Text, Set<Text>>
 
 spec fn has_end(links: NewLinks, removed: Text, other: Text) -> Bool {
-  links.get(removed) is some(ends) and ends.value.has(other)
+  links.get(removed) is some(ends) and ends.has(other)
 }
 
-fn ends_of(links: NewLinks, removed: Str) -> Ends {
-  claim every other: Text { result.value.has(other) == has_end(links, removed, other) }
+// Moves an antenna's set out of `links`, since there can be millions of names to copy.
+fn take_ends(edit links: NewLinks, removed: Str) -> Ends {
+  claim every other: Text {
+    result.value.has(other) == has_end(old links, removed, other)
+  }
 
-  links.get(removed) else Frozen.of(Set<Text>())
+  claim every name: Text, other: Text {
+    name == removed or has_end(links, name, other) == has_end(old links, name, other)
+  }
+
+  Frozen.of(links.swap_remove(removed) else Set())
 }
 
 // A link that was dropped isn't among them, since that can be the crews' work on the list.
@@ -314,9 +327,7 @@ fn add_if_new(edit links: NewLinks, base: Field, field: Field, mine: Indexed, na
 
   if mine.rows.has(name) or base.find(name) is none { return }
   if name == end or field.find(name) is none or field.find(end) is none { return }
-  if not base.are_neighbors(name, end) {
-    links.get_or_insert_by(name, () => Frozen.of(Set<Text>())).edit_value(ends => _ = ends.add(end))
-  }
+  if not base.are_neighbors(name, end) { links.get_or_insert(name, Set()).add(end) }
 }
 
 pub fn differ(value: Value, one: Antenna, other: Antenna) -> Bool {
