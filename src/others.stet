@@ -166,8 +166,6 @@ pub proof fn nothing_new_is_missed(
 
   prove not is_change(base, field, plan, Change { antenna: name, kind: :added })
   prove not is_change(base, field, plan, Change { antenna: other, kind: :added })
-  prove not is_removed_but_altered(base, field, plan, name)
-  prove not is_removed_but_altered(base, field, plan, other)
   prove not is_change(base, field, plan, Change { antenna: name, kind: :link_added(other) })
   prove not is_change(base, field, plan, Change { antenna: other, kind: :link_added(name) })
 }
