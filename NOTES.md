@@ -37,6 +37,8 @@ These are the ones that neither SPEC.md nor README.md gives.
   one.
 
 **Editing**
+- A search selects the antenna whose whole name is just what was typed. If there's none, it selects
+  the next one that matches, going on from the top after the last row.
 - A new antenna starts with the selected one's position and phases, and no code or neighbors.
 - Antennas are matched by name, so one that's in field.csv can't be renamed.
 - Undoing or redoing a `g` selects the antenna that was selected when it was pressed.
@@ -64,7 +66,7 @@ These are the ones that neither SPEC.md nor README.md gives.
 - The only links that conflict are those that field.csv has, and the base doesn't, between an
   antenna that I removed and another of field.csv's. That's one conflict for the antenna, however
   many links and values changed, and `m` shows each new link. If I removed both ends, each has one.
-  So if others and I both added N, a link that only they gave it is taken in.
+  If others and I both added N, a link that only they gave it is taken in.
 - Nothing is taken in without `m`. Enter takes all in from the field.csv that was shown, as one
   edit, even if all are conflicts. The selected antenna stays selected.
 
