@@ -222,7 +222,8 @@ pub fn App.show_others(edit self, take field: Field) {
 
 // Takes in the changes that `show_others` has listed.
 pub fn App.take_in(edit self, shown: [Change]) {
-  claim @plan() == others.take_in((old self).base(), (old @field).latest.value, (old self).plan())
+  claim @plan()
+    == others.take_in((old @history).base.value, (old @field).latest.value, (old self).plan())
   claim @history.base == (old @field).latest and @field == old @field and not @is_saved()
 
   selected = copy @plan().antennas.get(@row)?.name

@@ -8,7 +8,7 @@ import ./plan { Plan }
 fn save(path: Path, edit on_disk: Frozen<OnDisk>, edit app: App) {
   // The plan counts as saved just if it was this plan that was written, and nothing failed.
   claim before folder.save(_, _, plan, base) {
-    plan == (old app).plan() and base == (old app).base()
+    plan == (old app).plan() and base == (old app).history.base.value
   }
 
   claim app.is_saved() == folder.save returned _
